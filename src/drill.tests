@@ -1,0 +1,53 @@
+import ./samples { two_gates }
+
+// Returns why the sample is refused once `from` is replaced by `to`.
+fn refusal(from: Str, to: Str) -> Text {
+  expect two_gates.contains(from)
+  _ = parse(two_gates.replace(from, to)) catch e { return e.message }
+  "accepted"
+}
+
+test "a drill file is read" {
+  drill = parse(two_gates)
+  expect drill.water == Water { level_cm: 300, arrives_at_second: 120 }
+  expect drill.barrier.gates.map(gate => gate.backup is not none) == [true, false]
+}
+
+test "a number that's out of range is refused" {
+  expect refusal(`"step_cm": 20`, `"step_cm": 0`) == `"barrier.step_cm": must be 1 to 1000000000`
+  expect refusal(`"opening_cm": 50`, `"opening_cm": -1`).contains("gates[1].opening_cm")
+  expect refusal(`"run_kw": 25`, `"run_kw": 61`).contains("run_kw can't be more than start_kw")
+}
+
+test "a misspelled field is refused, and not skipped" {
+  expect refusal(`"backup"`, `"back_up"`).contains("back_up")
+}
+
+test "each gate needs a name of its own" {
+  expect refusal("East", "West") == "two gates are named West"
+  expect refusal("East", " ").contains("can't be blank")
+}
+
+test "every drive has to be able to start" {
+  expect refusal(`"available_kw": 80`, `"available_kw": 60`) == "accepted"
+  expect refusal(`"available_kw": 80`, `"available_kw": 59`)
+    == "East's main drive needs 60 kW to start, but only 59 kW is available"
+  expect refusal(`"start_kw": 30`, `"start_kw": 81`)
+    == "West's backup drive needs 81 kW to start, but only 80 kW is available"
+}
+
+test "neighbors have to begin within the allowed difference" {
+  expect refusal(`"opening_cm": 50`, `"opening_cm": ` + each("30", "90")) == "accepted"
+  expect refusal(`"opening_cm": 50`, `"opening_cm": ` + each("29", "91"))
+    == "West and East begin more than 30 cm apart"
+}
+
+test "a pair of gates may have its own allowed difference" {
+  expect refusal(`"West",`, `"West", "max_difference_to_next_cm": 9,`)
+    == "West and East begin more than 9 cm apart"
+}
+
+test "the last gate has no next one to be compared with" {
+  expect refusal(`"East",`, `"East", "max_difference_to_next_cm": 9,`)
+    == "East is the last gate, so it can't have max_difference_to_next_cm"
+}

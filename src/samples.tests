@@ -1,0 +1,37 @@
+// Small barriers that the tests of several modules share.
+import ./site { Cm, Drive, Gate, Site }
+
+// 1 cm a second.
+pub const main_drive = Drive { cm_per_minute: 60, start_kw: 50, start_seconds: 2, run_kw: 20 }
+
+// 1 cm every 2 seconds.
+pub const backup_drive = Drive { cm_per_minute: 30, start_kw: 30, start_seconds: 3, run_kw: 10 }
+
+// Gates named G1, G2 and so on, which move 20 cm at a time and may be 30 cm apart.
+pub fn site_with(openings: [Cm], available_kw: Int = 1000) -> Site {
+  gates = List.filled_by(openings.size, at => Gate {
+    name: "G{at + 1}",
+    opening_cm: openings[at],
+    main: main_drive,
+    backup: backup_drive,
+  })
+
+  Site { available_kw, max_difference_cm: 30, step_cm: 20, gates }
+}
+
+// A drill file for two gates. Only West has a backup drive.
+pub const two_gates: Str = `
+  {
+    "water": {"level_cm": 300, "arrives_at_second": 120},
+    "barrier": {
+      "available_kw": 80, "max_difference_cm": 30, "step_cm": 20,
+      "gates": [
+        {"name": "West", "opening_cm": 60,
+         "main": {"cm_per_minute": 60, "start_kw": 50, "start_seconds": 2, "run_kw": 20},
+         "backup": {"cm_per_minute": 30, "start_kw": 30, "start_seconds": 3, "run_kw": 10}},
+        {"name": "East", "opening_cm": 50,
+         "main": {"cm_per_minute": 120, "start_kw": 60, "start_seconds": 2, "run_kw": 25}}
+      ]
+    }
+  }
+  `

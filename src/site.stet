@@ -1,0 +1,57 @@
+// The barrier as it's built: its gates, their drives and the limits on moving them.
+import json { Json }
+
+// The upper bound is far beyond any real barrier. It's there so that no sum or product overflows.
+pub type Amount = Int where 0 <= it <= 1_000_000_000
+pub type Positive = Int where 1 <= it <= 1_000_000_000
+
+// The height of the gap under a gate. A gate is closed at 0.
+pub type Cm = Amount
+
+// A motor draws `start_kw` for `start_seconds`, and then moves its gate and draws `run_kw`.
+pub data Drive {
+  cm_per_minute: Positive,
+  start_kw: Positive,
+  start_seconds: Positive,
+  run_kw: Positive,
+} where run_kw <= start_kw, "run_kw can't be more than start_kw"
+
+pub type Name = Text where not it.is_blank(), "can't be blank"
+
+pub data Gate {
+  name: Name,
+  opening_cm: Cm,  // when the drill begins
+  main: Drive,
+  backup: Drive? = none,
+  max_difference_to_next_cm: Positive? = none,
+}
+
+pub type Row = List<Gate> where it.size > 0, "needs at least one gate"
+
+pub data Site {
+  available_kw: Positive,
+  max_difference_cm: Positive,
+  step_cm: Positive,  // the longest movement that one order may ask for
+  gates: Row,
+}
+
+pub Site is Json
+
+// Returns how far apart the gate at `left` and the next one may be.
+pub fn Site.allowed_cm(self, left: Size) -> Positive {
+  require left < @gates.size
+
+  @gates[left].max_difference_to_next_cm else @max_difference_cm
+}
+
+// Returns the first gate that begins too far from the next one.
+pub fn Site.first_uneven_pair(self) -> Size? {
+  for right in 1..@gates.size {
+    left = right - 1
+    if (@gates[left].opening_cm - @gates[right].opening_cm).abs() > @allowed_cm(left) {
+      return left
+    }
+  }
+
+  none
+}
