@@ -1,0 +1,119 @@
+// What the worker knows about the gates, and which orders it may give them. Only this module can
+// make an Order, so every movement goes through its rules.
+import ./site { Cm, Site }
+
+// The openings that a gate may have, both ends included.
+pub data Span { low: Cm, high: Cm } where low <= high
+
+pub type Phase =
+  | resting  // its motor is off, and it has reported its position since
+  | moving
+  | unreported  // its motor is off, but its sensor hasn't said where it stopped
+
+pub type GateState { pub readonly span: Span, pub readonly phase: Phase = :resting }
+
+// Tells a gate to go down from one opening to another.
+pub unique type Order { pub readonly gate: Size, pub readonly from: Cm, pub readonly to: Cm }
+
+pub type Barrier { pub readonly site: Site, pub readonly gates: List<GateState> }
+  claim @gates.size == @site.gates.size
+
+  // Wherever each of two neighbors is in its span, they're close enough.
+  claim every left in 0..@gates.size - 1 {
+    @gates[left].span.high - @gates[left + 1].span.low <= @site.allowed_cm(left)
+      and @gates[left + 1].span.high - @gates[left].span.low <= @site.allowed_cm(left)
+  }
+
+pub fn Barrier.new(site: Site) -> Barrier {
+  require site.first_uneven_pair() is none
+  claim result.site == site
+  claim every at, gate in site.gates {
+    result.gates[at].span == Span { low: gate.opening_cm, high: gate.opening_cm }
+  }
+
+  gates = site.gates.map(gate => GateState { span: exactly(gate.opening_cm) })
+  Barrier { site, gates }
+}
+
+fn exactly(opening: Cm) -> Span { Span { low: opening, high: opening } }
+
+// Returns where a gate may be sent now, or none if it has to stay where it is. Each neighbor is
+// taken to be at the top of its span, since it may have stopped there.
+pub fn Barrier.next_target(self, gate: Size) -> Cm? {
+  require gate < @gates.size
+
+  if @gates[gate].phase is not :resting { return none }
+  opening = @gates[gate].span.high
+  var target = max(0, opening - @site.step_cm)
+  if gate > 0 {
+    target = max(target, @gates[gate - 1].span.high - @site.allowed_cm(gate - 1))
+  }
+
+  if gate + 1 < @gates.size {
+    target = max(target, @gates[gate + 1].span.high - @site.allowed_cm(gate))
+  }
+
+  if target < opening { target } else { none }
+}
+
+// Returns the gate's next order, or none if it has nowhere to go.
+pub fn Barrier.start(edit self, gate: Size) -> Order? {
+  require gate < @gates.size
+  claim @changed_only(gate, old self)
+  claim if result is none { self == old self }
+
+  // An order is a short movement down from a reported position, and from then on the gate is taken
+  // to be anywhere along it.
+  claim if result is some(order) {
+    order.gate == gate
+      and (old @gates[gate]).phase is :resting
+      and order.from == (old @gates[gate]).span.high
+      and 0 < order.from - order.to <= @site.step_cm
+      and @gates[gate].span == Span { low: order.to, high: order.from }
+  }
+
+  to = try @next_target(gate)
+  from = @gates[gate].span.high
+  @gates[gate].span = Span { low: to, high: from }
+  @gates[gate].phase = :moving
+  Order { gate, from, to }
+}
+
+// Records that a gate's motor has been switched off. That says nothing about where the gate is.
+pub fn Barrier.motor_stopped(edit self, gate: Size) {
+  require gate < @gates.size, @gates[gate].phase is :moving
+  claim @changed_only(gate, old self)
+  claim @gates[gate].span == old @gates[gate].span
+
+  @gates[gate].phase = :unreported
+}
+
+// Records the position that a gate reported after its motor was switched off. Nothing else narrows
+// a span.
+pub fn Barrier.report(edit self, gate: Size, opening: Cm) {
+  require gate < @gates.size, @gates[gate].phase is :unreported
+  require @gates[gate].span.low <= opening <= @gates[gate].span.high
+  claim @changed_only(gate, old self)
+  claim @gates[gate].span == Span { low: opening, high: opening }
+
+  @gates[gate].span = exactly(opening)
+  @gates[gate].phase = :resting
+}
+
+spec fn Barrier.changed_only(self, gate: Int, before: Barrier) -> Bool {
+  @site == before.site
+    and @gates.size == before.gates.size
+    and every other in 0..@gates.size { other == gate or @gates[other] == before.gates[other] }
+}
+
+// The harm that the spans are there to prevent. However far each gate has got with its order, no
+// two neighbors are further apart than the drill allows.
+pub proof fn no_stop_is_unsafe(barrier: Barrier, left: Size, left_cm: Int, right_cm: Int) {
+  require left + 1 < barrier.gates.size
+  require barrier.gates[left].span.low <= left_cm <= barrier.gates[left].span.high
+  require barrier.gates[left + 1].span.low <= right_cm <= barrier.gates[left + 1].span.high
+  claim match barrier.site.gates[left].max_difference_to_next_cm {
+    some(allowed) => (left_cm - right_cm).abs() <= allowed
+    none => (left_cm - right_cm).abs() <= barrier.site.max_difference_cm
+  }
+}

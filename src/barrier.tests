@@ -1,0 +1,46 @@
+import ./samples { site_with }
+
+// Gives a gate its next order, and returns where it was sent.
+fn Barrier.send(edit self, gate: Size) -> Cm? { @start(gate)?.to }
+
+// Takes a gate through a whole movement that goes well.
+fn Barrier.lower(edit self, gate: Size) {
+  target = @send(gate) else panic("the test expects this gate to move")
+  @motor_stopped(gate)
+  @report(gate, target)
+}
+
+test "a gate moves one step at a time, and stops at the sill" {
+  var barrier = Barrier(site_with([25]))
+  expect barrier.next_target(0) == 5
+  barrier.lower(0)
+  expect barrier.next_target(0) == 0
+  barrier.lower(0)
+  expect barrier.send(0) is none
+}
+
+test "a gate stays within reach of both of its neighbors" {
+  expect Barrier(site_with([115, 100, 100])).next_target(1) == 85
+  expect Barrier(site_with([100, 100, 125])).next_target(1) == 95
+  expect Barrier(site_with([100, 100, 130])).next_target(1) is none
+}
+
+test "a pair's own allowed difference applies in both directions" {
+  var site = site_with([100, 100, 100])
+  site.gates[0].max_difference_to_next_cm = 5
+  barrier = Barrier(site)
+  expect [0, 1, 2].map(gate => barrier.next_target(gate)) == [95, 95, 80]
+}
+
+test "a neighbor's order doesn't count until it has reported" {
+  var barrier = Barrier(site_with([100, 70]))
+  expect barrier.send(0) == 80
+  expect barrier.next_target(1) is none
+
+  barrier.motor_stopped(0)
+  expect barrier.gates[0].span == Span { low: 80, high: 100 }
+  expect barrier.next_target(0) is none and barrier.next_target(1) is none
+
+  barrier.report(0, 80)
+  expect barrier.next_target(1) == 50
+}
