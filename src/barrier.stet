@@ -1,21 +1,37 @@
 // What the worker knows about the gates, and which orders it may give them. Only this module can
 // make an Order, so every movement goes through its rules.
-import ./site { Cm, Site }
+import ./site { Cm, Drive, Site }
 
 // The openings that a gate may have, both ends included.
 pub data Span { low: Cm, high: Cm } where low <= high
 
 pub type Phase =
-  | resting  // its motor is off, and it has reported its position since
-  | moving
+  | resting   // its motor is off, and it has reported its position since
+  | starting  // its motor may be drawing its starting power
+  | running
   | unreported  // its motor is off, but its sensor hasn't said where it stopped
 
-pub type GateState { pub readonly span: Span, pub readonly phase: Phase = :resting }
+pub type GateState {
+  pub readonly span: Span,
+  pub readonly drive: Drive,
+  pub readonly phase: Phase = :resting,
+}
+
+// The most that this gate's motor can be drawing.
+spec fn GateState.draw_kw(self) -> Int {
+  match @phase {
+    :starting => @drive.start_kw
+    :running => @drive.run_kw
+    :resting | :unreported => 0
+  }
+}
 
 // Tells a gate to go down from one opening to another.
 pub unique type Order { pub readonly gate: Size, pub readonly from: Cm, pub readonly to: Cm }
 
-pub type Barrier { pub readonly site: Site, pub readonly gates: List<GateState> }
+pub type Start = ordered(Order) | no_power | nowhere_to_go
+
+pub type Barrier { pub readonly site: Site, pub readonly gates: List<GateState>, load_kw: Int = 0 }
   claim @gates.size == @site.gates.size
 
   // Wherever each of two neighbors is in its span, they're close enough.
@@ -24,6 +40,10 @@ pub type Barrier { pub readonly site: Site, pub readonly gates: List<GateState> 
       and @gates[left + 1].span.high - @gates[left].span.low <= @site.allowed_cm(left)
   }
 
+  // The motors together never draw more than is available.
+  claim @load_kw == @gates.sum(gate => gate.draw_kw())
+  claim @load_kw <= @site.available_kw
+
 pub fn Barrier.new(site: Site) -> Barrier {
   require site.first_uneven_pair() is none
   claim result.site == site
@@ -31,7 +51,7 @@ pub fn Barrier.new(site: Site) -> Barrier {
     result.gates[at].span == Span { low: gate.opening_cm, high: gate.opening_cm }
   }
 
-  gates = site.gates.map(gate => GateState { span: exactly(gate.opening_cm) })
+  gates = site.gates.map(gate => GateState { span: exactly(gate.opening_cm), drive: gate.main })
   Barrier { site, gates }
 }
 
@@ -56,35 +76,54 @@ pub fn Barrier.next_target(self, gate: Size) -> Cm? {
   if target < opening { target } else { none }
 }
 
-// Returns the gate's next order, or none if it has nowhere to go.
-pub fn Barrier.start(edit self, gate: Size) -> Order? {
+// Gives a gate its next order, and sets aside the power to start its motor.
+pub fn Barrier.start(edit self, gate: Size) -> Start {
   require gate < @gates.size
   claim @changed_only(gate, old self)
-  claim if result is none { self == old self }
+  claim if result is not :ordered(_) { self == old self }
+
+  // A gate is only kept waiting if its motor would be one too many.
+  claim if result is :no_power { @load_kw + @gates[gate].drive.start_kw > @site.available_kw }
 
   // An order is a short movement down from a reported position, and from then on the gate is taken
   // to be anywhere along it.
-  claim if result is some(order) {
+  claim if result is :ordered(order) {
     order.gate == gate
       and (old @gates[gate]).phase is :resting
       and order.from == (old @gates[gate]).span.high
       and 0 < order.from - order.to <= @site.step_cm
       and @gates[gate].span == Span { low: order.to, high: order.from }
+      and @gates[gate].phase is :starting
   }
 
-  to = try @next_target(gate)
+  to = @next_target(gate) else return :nowhere_to_go
+  start_kw = @gates[gate].drive.start_kw
+  if @load_kw + start_kw > @site.available_kw { return :no_power }
+
   from = @gates[gate].span.high
   @gates[gate].span = Span { low: to, high: from }
-  @gates[gate].phase = :moving
-  Order { gate, from, to }
+  @gates[gate].phase = :starting
+  @load_kw += start_kw
+  :ordered(Order { gate, from, to })
+}
+
+// Records that a gate's motor is up to speed, which frees the extra power that it took to start.
+pub fn Barrier.motor_running(edit self, gate: Size) {
+  require gate < @gates.size, @gates[gate].phase is :starting
+  claim @changed_only(gate, old self)
+  claim @gates[gate] == GateState { ..old @gates[gate], phase: :running }
+
+  @load_kw -= @gates[gate].drive.start_kw - @gates[gate].drive.run_kw
+  @gates[gate].phase = :running
 }
 
 // Records that a gate's motor has been switched off. That says nothing about where the gate is.
 pub fn Barrier.motor_stopped(edit self, gate: Size) {
-  require gate < @gates.size, @gates[gate].phase is :moving
+  require gate < @gates.size, @gates[gate].phase is :running
   claim @changed_only(gate, old self)
-  claim @gates[gate].span == old @gates[gate].span
+  claim @gates[gate] == GateState { ..old @gates[gate], phase: :unreported }
 
+  @load_kw -= @gates[gate].drive.run_kw
   @gates[gate].phase = :unreported
 }
 
