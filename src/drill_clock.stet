@@ -1,0 +1,83 @@
+// The drill's own time, in whole seconds. Tasks that run together each get one turn a second, in a
+// fixed order, and the next second begins only when all of them are waiting for it. So a drill has
+// the same timeline on any machine, however busy that is.
+import tasks
+
+const turn_changed = tasks.Notify.new()
+
+pub shared port DrillClock = Turns { now, task_count, begin, current, end_turn, next_second }
+
+pub type Turns {
+  second: Size = 0,
+  due: Deque<Int> = Deque(),      // the task whose turn it is, and then the rest of this second's
+  waiting: Deque<Int> = Deque(),  // the tasks that are waiting for the next second
+}
+
+pub fn Turns.new() -> Turns { Turns {} }
+
+fn Turns.now(self) -> Size { @second }
+
+fn Turns.task_count(self) -> Size { @due.size + @waiting.size }
+
+fn Turns.begin(edit self, count: Size) {
+  require @task_count() == 0
+
+  for task in 0..count { @due.push_back(task) }
+}
+
+fn Turns.current(self) -> Int? { @due.first() }
+
+// Ends the current task's turn, and returns its number.
+fn Turns.end_turn(edit self, wants_another: Bool) -> Int {
+  task = @due.pop_front() else panic("only a task that has the turn can end it")
+  if wants_another { @waiting.push_back(task) }
+  task
+}
+
+fn Turns.next_second(edit self) {
+  @second += 1
+  swap(edit @due, edit @waiting)
+}
+
+// Returns how many seconds the drill has been going.
+pub fn now() -> Size { DrillClock.now() }
+
+// Runs `count` tasks, numbered from 0, until all have ended. Calls of this can't be nested.
+pub fn together(count: Size, work: concurrent fn(Int)) {
+  DrillClock.begin(count)
+  tasks.each_index(count, task => {
+    wait_for_turn(task)
+    work(task)
+    _ = DrillClock.end_turn(false)
+    hand_over()
+  })
+}
+
+// Returns whether all the other tasks that were started with this one have ended.
+pub fn is_alone() -> Bool { DrillClock.task_count() == 1 }
+
+// Waits for the next second. Only a task that `together` started may call this.
+pub fn tick() {
+  task = DrillClock.end_turn(true)
+  hand_over()
+  wait_for_turn(task)
+}
+
+pub fn sleep(seconds: Size) {
+  for _ in 0..seconds { tick() }
+}
+
+fn hand_over() {
+  if DrillClock.task_count() == 0 { return }
+  if DrillClock.current() is none { DrillClock.next_second() }
+  task = DrillClock.current() else panic("a task that hasn't ended is due in every second")
+  turn_changed.derive(task).wake_all()
+}
+
+fn wait_for_turn(task: Int) {
+  has_turn = turn_changed.derive(task).wait_until(forever, () => DrillClock.current() == task)
+  if not has_turn { panic("nothing cancels a drill") }
+}
+
+// For a time in the timeline, such as 1:05 or 61:00.
+pub fn minutes_and_seconds(seconds: Size) -> Text { "{seconds / 60}:{(seconds % 60).zero_pad(2)}" }
