@@ -1,4 +1,5 @@
 // Small barriers that the tests of several modules share.
+import ./drill { Drill, Water }
 import ./site { Cm, Drive, Gate, Site }
 
 // 1 cm a second.
@@ -35,3 +36,7 @@ pub const two_gates: Str = `
     }
   }
   `
+
+pub fn drill_with(barrier: Site, arrives_at_second: Int = 600) -> Drill {
+  Drill { water: Water { level_cm: 300, arrives_at_second }, barrier }
+}

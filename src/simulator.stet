@@ -1,0 +1,101 @@
+// The simulated gates. They obey any order, and measure what really happens, so that the worker's
+// rules can be judged by something that shares none of its bookkeeping.
+import ./barrier { Order }
+import ./drill { Drill }
+import ./drill_clock
+import ./gates { Gates }
+import ./site { Cm, Drive, Site }
+
+// What really happened, for the report. The worker never sees it.
+pub data Measurements {
+  openings_cm: List<Cm>,
+  widest_differences_cm: List<Int>,  // between each gate and the next
+  peak_kw: Int = 0,
+}
+
+pub port Instruments {
+  measurements() -> Measurements
+}
+
+type Motor { drive: Drive, started_at: Size, from: Cm, to: Cm }
+
+fn Motor.seconds_running(self, second: Size) -> Int { second - @started_at - @drive.start_seconds }
+
+fn Motor.opening(self, second: Size) -> Cm {
+  traveled = max(0, @seconds_running(second)) * @drive.cm_per_minute / 60
+  max(@to, @from - traveled)
+}
+
+fn Motor.draw_kw(self, second: Size) -> Int {
+  if @seconds_running(second) < 0 { @drive.start_kw } else { @drive.run_kw }
+}
+
+pub shared type Simulator {
+  site: Site,
+  motors: List<Motor?>,
+  measured: Measurements,
+  second: Size = 0,
+}
+
+pub fn Simulator.new(exercise: Drill) -> Simulator {
+  row = exercise.barrier.gates
+  var measured = Measurements {
+    openings_cm: row.map(gate => gate.opening_cm),
+    widest_differences_cm: List.filled(row.size - 1, 0),
+  }
+
+  measured.note_differences()
+  Simulator { site: exercise.barrier, motors: List.filled(row.size, none), measured }
+}
+
+fn Measurements.note_differences(edit self) {
+  for left, edit widest in @widest_differences_cm {
+    widest = max(widest, (@openings_cm[left] - @openings_cm[left + 1]).abs())
+  }
+}
+
+// Moves the gates on to the drill's time, measuring them at every second on the way.
+fn Simulator.catch_up(edit self) {
+  while @second < drill_clock.now() {
+    @second += 1
+    for gate, motor in @motors {
+      if motor is some(running) { @measured.openings_cm[gate] = running.opening(@second) }
+    }
+
+    @measured.note_differences()
+  }
+}
+
+pub Simulator is Gates {
+  fn start(edit self, take order: Order) {
+    @catch_up()
+    if @motors[order.gate] is not none { panic("a motor was started twice") }
+    @motors[order.gate] = Motor {
+      drive: @site.gates[order.gate].main,
+      started_at: @second,
+      from: @measured.openings_cm[order.gate],
+      to: order.to,
+    }
+
+    // The load only rises when a motor starts.
+    load_kw = @motors.sum(motor => motor?.draw_kw(@second) else 0)
+    @measured.peak_kw = max(@measured.peak_kw, load_kw)
+  }
+
+  fn stop(edit self, gate: Size) {
+    @catch_up()
+    @motors[gate] = none
+  }
+
+  fn position(edit self, gate: Size) -> Cm? {
+    @catch_up()
+    @measured.openings_cm[gate]
+  }
+}
+
+pub Simulator is Instruments {
+  fn measurements(edit self) -> Measurements {
+    @catch_up()
+    @measured
+  }
+}
