@@ -57,6 +57,12 @@ pub fn Barrier.new(site: Site) -> Barrier {
 
 fn exactly(opening: Cm) -> Span { Span { low: opening, high: opening } }
 
+pub fn Barrier.snapshot(self) -> Barrier { self }
+
+pub fn Barrier.state(self, gate: Size) -> GateState { @gates[gate] }
+
+pub fn Barrier.spans(self) -> List<Span> { @gates.map(gate => gate.span) }
+
 // Returns where a gate may be sent now, or none if it has to stay where it is. Each neighbor is
 // taken to be at the top of its span, since it may have stopped there.
 pub fn Barrier.next_target(self, gate: Size) -> Cm? {

@@ -26,6 +26,7 @@ test "a misspelled field is refused, and not skipped" {
 test "each gate needs a name of its own" {
   expect refusal("East", "West") == "two gates are named West"
   expect refusal("East", " ").contains("can't be blank")
+  expect refusal("East", `East\nWest`).contains("control characters")
 }
 
 test "every drive has to be able to start" {

@@ -16,7 +16,16 @@ pub data Drive {
   run_kw: Positive,
 } where run_kw <= start_kw, "run_kw can't be more than start_kw"
 
-pub type Name = Text where not it.is_blank(), "can't be blank"
+// Returns how long this drive takes to start and then move its gate that far.
+pub fn Drive.seconds_to_travel(self, distance: Cm) -> Int {
+  @start_seconds + (distance * 60).ceil_div(@cm_per_minute)
+}
+
+pub type Name = Text where is_printable(it), "can't be blank or have control characters"
+
+fn is_printable(text: Str) -> Bool {
+  not text.is_blank() and not text.char_list().any(letter => letter.is_unsafe_to_print())
+}
 
 pub data Gate {
   name: Name,

@@ -1,0 +1,40 @@
+// What happens during a drill, and how it's put into words.
+import ./barrier { Span }
+import ./drill_clock
+import ./site { Cm }
+
+pub type Event =
+  | ordered(gate: Size, from: Cm, to: Cm)
+  | arrived(gate: Size, opening: Cm)
+  | stage_ended(number: Int, openings: List<Span>)
+
+pub port Timeline {
+  record(take event: Event)
+}
+
+// Prints each event as it happens.
+pub data Printer { names: List<Text>, shows_movements: Bool }
+
+pub Printer is Timeline {
+  fn record(self, take event: Event) {
+    if event is :ordered(_, _, _) | :arrived(_, _) and not @shows_movements { return }
+    time = drill_clock.minutes_and_seconds(drill_clock.now())
+    Console.print("{time.pad_start(6)}  {@describe(event)}")
+  }
+}
+
+fn Printer.describe(self, event: Event) -> Text {
+  match event {
+    :ordered(gate, from, to) => "{@names[gate]} is ordered from {from} to {to} cm."
+    :arrived(gate, opening) => "{@names[gate]} reports {opening} cm."
+    :stage_ended(number, openings) => "Stage {number} done:".pad_end(15) + columns(openings)
+  }
+}
+
+fn columns(openings: [Span]) -> Text {
+  openings.map(span => " " + span_text(span).pad_start(4)).join("")
+}
+
+pub fn span_text(span: Span) -> Text {
+  if span.low == span.high { "{span.low}" } else { "{span.low}-{span.high}" }
+}
