@@ -1,6 +1,6 @@
 // What the worker knows about the gates, and which orders it may give them. Only this module can
 // make an Order, so every movement goes through its rules.
-import ./site { Cm, Drive, Site }
+import ./site { Cm, Drive, Role, Site }
 
 // The openings that a gate may have, both ends included.
 pub data Span { low: Cm, high: Cm } where low <= high
@@ -10,9 +10,11 @@ pub type Phase =
   | starting  // its motor may be drawing its starting power
   | running
   | unreported  // its motor is off, but its sensor hasn't said where it stopped
+  | stuck       // it has no drive left to try
 
 pub type GateState {
   pub readonly span: Span,
+  pub readonly role: Role = :main,
   pub readonly drive: Drive,
   pub readonly phase: Phase = :resting,
 }
@@ -22,14 +24,22 @@ spec fn GateState.draw_kw(self) -> Int {
   match @phase {
     :starting => @drive.start_kw
     :running => @drive.run_kw
-    :resting | :unreported => 0
+    :resting | :unreported | :stuck => 0
   }
 }
 
 // Tells a gate to go down from one opening to another.
-pub unique type Order { pub readonly gate: Size, pub readonly from: Cm, pub readonly to: Cm }
+pub unique type Order {
+  pub readonly gate: Size,
+  pub readonly role: Role,
+  pub readonly from: Cm,
+  pub readonly to: Cm,
+}
 
 pub type Start = ordered(Order) | no_power | nowhere_to_go
+
+// What a report says about a gate's last movement.
+pub type Finding = arrived | try_backup | given_up
 
 pub type Barrier { pub readonly site: Site, pub readonly gates: List<GateState>, load_kw: Int = 0 }
   claim @gates.size == @site.gates.size
@@ -43,6 +53,12 @@ pub type Barrier { pub readonly site: Site, pub readonly gates: List<GateState>,
   // The motors together never draw more than is available.
   claim @load_kw == @gates.sum(gate => gate.draw_kw())
   claim @load_kw <= @site.available_kw
+  claim every at, gate in @gates { @site.gates[at].drive(gate.role) == gate.drive }
+
+  // No gate is given up while it has a backup drive that hasn't been tried.
+  claim every at, gate in @gates {
+    if gate.phase is :stuck { gate.role is :backup or @site.gates[at].backup is none }
+  }
 
 pub fn Barrier.new(site: Site) -> Barrier {
   require site.first_uneven_pair() is none
@@ -95,6 +111,7 @@ pub fn Barrier.start(edit self, gate: Size) -> Start {
   // to be anywhere along it.
   claim if result is :ordered(order) {
     order.gate == gate
+      and order.role == @gates[gate].role
       and (old @gates[gate]).phase is :resting
       and order.from == (old @gates[gate]).span.high
       and 0 < order.from - order.to <= @site.step_cm
@@ -110,7 +127,7 @@ pub fn Barrier.start(edit self, gate: Size) -> Start {
   @gates[gate].span = Span { low: to, high: from }
   @gates[gate].phase = :starting
   @load_kw += start_kw
-  :ordered(Order { gate, from, to })
+  :ordered(Order { gate, role: @gates[gate].role, from, to })
 }
 
 // Records that a gate's motor is up to speed, which frees the extra power that it took to start.
@@ -135,14 +152,37 @@ pub fn Barrier.motor_stopped(edit self, gate: Size) {
 
 // Records the position that a gate reported after its motor was switched off. Nothing else narrows
 // a span.
-pub fn Barrier.report(edit self, gate: Size, opening: Cm) {
+pub fn Barrier.report(edit self, gate: Size, opening: Cm) -> Finding {
   require gate < @gates.size, @gates[gate].phase is :unreported
   require @gates[gate].span.low <= opening <= @gates[gate].span.high
   claim @changed_only(gate, old self)
   claim @gates[gate].span == Span { low: opening, high: opening }
 
-  @gates[gate].span = exactly(opening)
-  @gates[gate].phase = :resting
+  // A gate that got where it was sent keeps its drive. One that didn't is tried on its backup, and
+  // is given up only if that was the backup, or if it has none.
+  spec before = old @gates[gate]
+  claim (result is :arrived) == (opening == before.span.low)
+  claim (result is :try_backup)
+    == (opening != before.span.low
+      and before.role is :main
+      and @site.gates[gate].backup is not none)
+  claim @gates[gate].role == if result is :try_backup { Role.backup } else { before.role }
+  claim @gates[gate].phase == if result is :given_up { Phase.stuck } else { Phase.resting }
+
+  edit state = @gates[gate]
+  has_arrived = opening == state.span.low
+  state.span = exactly(opening)
+  state.phase = :resting
+  if has_arrived { return :arrived }
+
+  if state.role is :main and @site.gates[gate].backup is some(backup) {
+    state.role = :backup
+    state.drive = backup
+    return :try_backup
+  }
+
+  state.phase = :stuck
+  :given_up
 }
 
 spec fn Barrier.changed_only(self, gate: Int, before: Barrier) -> Bool {

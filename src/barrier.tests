@@ -10,7 +10,7 @@ fn Barrier.lower(edit self, gate: Size) {
   target = @send(gate) else panic("the test expects this gate to move")
   @motor_running(gate)
   @motor_stopped(gate)
-  @report(gate, target)
+  expect @report(gate, target) is :arrived
 }
 
 test "a gate moves one step at a time, and stops at the sill" {
@@ -45,7 +45,7 @@ test "a neighbor's order doesn't count until it has reported" {
   expect barrier.gates[0].span == Span { low: 80, high: 100 }
   expect barrier.next_target(0) is none and barrier.next_target(1) is none
 
-  barrier.report(0, 80)
+  expect barrier.report(0, 80) is :arrived
   expect barrier.next_target(1) == 50
 }
 

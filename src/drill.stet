@@ -1,9 +1,18 @@
 // Reads a drill file, and refuses one that can't be run safely.
 import json { Json }
-import ./site { Amount, Drive, Site }
+import ./site { Amount, Cm, Drive, Name, Role, Site }
 
 pub data Water { level_cm: Amount, arrives_at_second: Amount }
-pub data Drill { water: Water, barrier: Site }
+
+// This drive can't take its gate below `at_cm`.
+pub data Jam { gate: Name, drive: Role, at_cm: Cm }
+
+pub type Fault = jam(Jam)
+
+pub Fault is Json { tag = :member("type") }
+
+// The faults are for the simulator alone. The worker has to find them out.
+pub data Drill { water: Water, barrier: Site, faults: List<Fault> = [] }
 
 Drill is Json
 
@@ -14,6 +23,7 @@ pub fn parse(source: [u8]) -> Drill {
   check_names(drill.barrier)
   check_power(drill.barrier)
   check_differences(drill.barrier)
+  for fault in drill.faults { check_fault(drill.barrier, fault) }
   drill
 }
 
@@ -49,4 +59,16 @@ fn check_differences(barrier: Site) {
   left = barrier.first_uneven_pair() else return
   pair = "{barrier.gates[left].name} and {barrier.gates[left + 1].name}"
   fail Invalid { message: "{pair} begin more than {barrier.allowed_cm(left)} cm apart" }
+}
+
+fn check_fault(barrier: Site, fault: Fault) {
+  match fault {
+    :jam(jam) => if barrier.gates[gate_named(barrier, jam.gate)].drive(jam.drive) is none {
+      fail Invalid { message: "{jam.gate} has no backup drive to jam" }
+    }
+  }
+}
+
+fn gate_named(barrier: Site, name: Str) -> Size {
+  barrier.find_gate(name) else fail Invalid { message: "a fault names {name}, which isn't a gate" }
 }

@@ -1,4 +1,4 @@
-import ./samples { two_gates }
+import ./samples { jam, two_gates, two_gates_with }
 
 // Returns why the sample is refused once `from` is replaced by `to`.
 fn refusal(from: Str, to: Str) -> Text {
@@ -51,4 +51,16 @@ test "a pair of gates may have its own allowed difference" {
 test "the last gate has no next one to be compared with" {
   expect refusal(`"East",`, `"East", "max_difference_to_next_cm": 9,`)
     == "East is the last gate, so it can't have max_difference_to_next_cm"
+}
+
+test "a jam has to name a gate and a drive that exist" {
+  fault = `{"type": "jam", "gate": "West", "drive": "backup", "at_cm": 25}`
+  expect parse(two_gates_with(fault)).faults == [jam("West", :backup, 25)]
+  expect parse(two_gates_with(fault.replace("West", "East"))) fails Invalid {
+    message: "East has no backup drive to jam",
+  }
+
+  expect parse(two_gates_with(fault.replace("West", "South"))) fails Invalid {
+    message: "a fault names South, which isn't a gate",
+  }
 }

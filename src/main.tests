@@ -27,8 +27,8 @@ test "the timeline has a line for each stage, and with --verbose for each moveme
   with_tool(() => {
     expect run_command("drill.json").stdout.starts_with("  0:22  Stage 1 done:     40   30\n")
     expect run_command("drill.json --verbose").stdout.lines().first_items(4) == [
-      "  0:00  West is ordered from 60 to 40 cm.",
-      "  0:02  East is ordered from 50 to 30 cm.",
+      "  0:00  West is ordered from 60 to 40 cm on its main drive.",
+      "  0:02  East is ordered from 50 to 30 cm on its main drive.",
       "  0:14  East reports 30 cm.",
       "  0:22  West reports 40 cm.",
     ]

@@ -1,6 +1,6 @@
 // Small barriers that the tests of several modules share.
-import ./drill { Drill, Water }
-import ./site { Cm, Drive, Gate, Site }
+import ./drill { Drill, Fault, Jam, Water }
+import ./site { Cm, Drive, Gate, Role, Site }
 
 // 1 cm a second.
 pub const main_drive = Drive { cm_per_minute: 60, start_kw: 50, start_seconds: 2, run_kw: 20 }
@@ -37,6 +37,13 @@ pub const two_gates: Str = `
   }
   `
 
-pub fn drill_with(barrier: Site, arrives_at_second: Int = 600) -> Drill {
-  Drill { water: Water { level_cm: 300, arrives_at_second }, barrier }
+pub fn drill_with(barrier: Site, faults: List<Fault> = [], arrives_at_second: Int = 600) -> Drill {
+  Drill { water: Water { level_cm: 300, arrives_at_second }, barrier, faults }
+}
+
+pub fn jam(gate: Str, drive: Role, at_cm: Cm) -> Fault { :jam(Jam { gate, drive, at_cm }) }
+
+// Returns the file for two gates, with these faults in JSON.
+pub fn two_gates_with(faults: Str) -> Text {
+  two_gates.replace(`"water"`, "\"faults\": [{faults}], \"water\"")
 }

@@ -1,10 +1,10 @@
 // The simulated gates. They obey any order, and measure what really happens, so that the worker's
 // rules can be judged by something that shares none of its bookkeeping.
 import ./barrier { Order }
-import ./drill { Drill }
+import ./drill { Drill, Fault }
 import ./drill_clock
 import ./gates { Gates }
-import ./site { Cm, Drive, Site }
+import ./site { Cm, Drive, Role, Site }
 
 // What really happened, for the report. The worker never sees it.
 pub data Measurements {
@@ -32,6 +32,7 @@ fn Motor.draw_kw(self, second: Size) -> Int {
 
 pub shared type Simulator {
   site: Site,
+  faults: List<Fault>,
   motors: List<Motor?>,
   measured: Measurements,
   second: Size = 0,
@@ -45,7 +46,12 @@ pub fn Simulator.new(exercise: Drill) -> Simulator {
   }
 
   measured.note_differences()
-  Simulator { site: exercise.barrier, motors: List.filled(row.size, none), measured }
+  Simulator {
+    site: exercise.barrier,
+    faults: exercise.faults,
+    motors: List.filled(row.size, none),
+    measured,
+  }
 }
 
 fn Measurements.note_differences(edit self) {
@@ -66,16 +72,26 @@ fn Simulator.catch_up(edit self) {
   }
 }
 
+// Returns the opening at which this drive jams, or 0 if it can close its gate.
+fn Simulator.lowest_reach(self, gate: Size, role: Role) -> Cm {
+  var lowest: Cm = 0
+  for fault in @faults {
+    if fault is :jam(jam) and jam.gate == @site.gates[gate].name and jam.drive == role {
+      lowest = max(lowest, jam.at_cm)
+    }
+  }
+
+  lowest
+}
+
 pub Simulator is Gates {
   fn start(edit self, take order: Order) {
     @catch_up()
     if @motors[order.gate] is not none { panic("a motor was started twice") }
-    @motors[order.gate] = Motor {
-      drive: @site.gates[order.gate].main,
-      started_at: @second,
-      from: @measured.openings_cm[order.gate],
-      to: order.to,
-    }
+    drive = @site.gates[order.gate].drive(order.role) else panic("this gate has no such drive")
+    from = @measured.openings_cm[order.gate]
+    to = min(from, max(order.to, @lowest_reach(order.gate, order.role)))
+    @motors[order.gate] = Motor { drive, started_at: @second, from, to }
 
     // The load only rises when a motor starts.
     load_kw = @motors.sum(motor => motor?.draw_kw(@second) else 0)

@@ -21,6 +21,8 @@ pub fn Drive.seconds_to_travel(self, distance: Cm) -> Int {
   @start_seconds + (distance * 60).ceil_div(@cm_per_minute)
 }
 
+pub type Role = main | backup
+
 pub type Name = Text where is_printable(it), "can't be blank or have control characters"
 
 fn is_printable(text: Str) -> Bool {
@@ -35,12 +37,20 @@ pub data Gate {
   max_difference_to_next_cm: Positive? = none,
 }
 
+pub fn Gate.drive(self, role: Role) -> Drive? {
+  match role {
+    :main => @main
+    :backup => @backup
+  }
+}
+
 pub type Row = List<Gate> where it.size > 0, "needs at least one gate"
 
 pub data Site {
   available_kw: Positive,
   max_difference_cm: Positive,
-  step_cm: Positive,  // the longest movement that one order may ask for
+  step_cm: Positive,             // the longest movement that one order may ask for
+  patience_seconds: Amount = 5,  // how far a gate may fall behind before its motor is stopped
   gates: Row,
 }
 
@@ -52,6 +62,8 @@ pub fn Site.allowed_cm(self, left: Size) -> Positive {
 
   @gates[left].max_difference_to_next_cm else @max_difference_cm
 }
+
+pub fn Site.find_gate(self, name: Str) -> Size? { @gates.find_where(gate => gate.name == name) }
 
 // Returns the first gate that begins too far from the next one.
 pub fn Site.first_uneven_pair(self) -> Size? {

@@ -1,11 +1,13 @@
 // What happens during a drill, and how it's put into words.
 import ./barrier { Span }
 import ./drill_clock
-import ./site { Cm }
+import ./site { Cm, Role }
 
 pub type Event =
-  | ordered(gate: Size, from: Cm, to: Cm)
+  | ordered(gate: Size, role: Role, from: Cm, to: Cm)
   | arrived(gate: Size, opening: Cm)
+  | trying_backup(gate: Size, opening: Cm)
+  | given_up(gate: Size, role: Role, opening: Cm)
   | stage_ended(number: Int, openings: List<Span>)
 
 pub port Timeline {
@@ -17,7 +19,7 @@ pub data Printer { names: List<Text>, shows_movements: Bool }
 
 pub Printer is Timeline {
   fn record(self, take event: Event) {
-    if event is :ordered(_, _, _) | :arrived(_, _) and not @shows_movements { return }
+    if event is :ordered(_, _, _, _) | :arrived(_, _) and not @shows_movements { return }
     time = drill_clock.minutes_and_seconds(drill_clock.now())
     Console.print("{time.pad_start(6)}  {@describe(event)}")
   }
@@ -25,8 +27,15 @@ pub Printer is Timeline {
 
 fn Printer.describe(self, event: Event) -> Text {
   match event {
-    :ordered(gate, from, to) => "{@names[gate]} is ordered from {from} to {to} cm."
+    :ordered(gate, role, from, to) =>
+      "{@names[gate]} is ordered from {from} to {to} cm on its {role.name} drive."
     :arrived(gate, opening) => "{@names[gate]} reports {opening} cm."
+    :trying_backup(gate, opening) =>
+      "{@names[gate]} sticks at {opening} cm. Its backup drive will be tried."
+    :given_up(gate, :main, opening) =>
+      "{@names[gate]} sticks at {opening} cm, and has no backup drive."
+    :given_up(gate, :backup, opening) =>
+      "{@names[gate]} sticks at {opening} cm on its backup drive too."
     :stage_ended(number, openings) => "Stage {number} done:".pad_end(15) + columns(openings)
   }
 }

@@ -1,10 +1,10 @@
 // Closes the gates in stages. In a stage, every gate that can move has a task of its own, which
 // waits for power, gives one short order and follows the gate's reports.
-import ./barrier { Barrier, Order }
+import ./barrier { Barrier, GateState, Order }
 import ./drill_clock
 import ./gates { Gates }
 import ./planner
-import ./site { Site }
+import ./site { Cm, Site }
 import ./timeline { Timeline }
 
 shared port Control = Barrier { snapshot, state, start, motor_running, motor_stopped, report }
@@ -17,21 +17,30 @@ pub fn close_gates(site: Site) -> Barrier {
       movers = planner.next_stage(Control.snapshot())
       if movers.is_empty() { return Control.snapshot() }
       stage += 1
-      drill_clock.together(movers.size, task => move_gate(movers[task]))
+      drill_clock.together(movers.size, task => move_gate(movers[task], site.patience_seconds))
       Timeline.record(:stage_ended(stage, Control.snapshot().spans()))
     }
   }
 }
 
-fn move_gate(gate: Size) {
+fn move_gate(gate: Size, patience_seconds: Int) {
   order = wait_for_order(gate)
-  target = order.to
-  Timeline.record(:ordered(gate, order.from, target))
+  state = Control.state(gate)
+  started_at = drill_clock.now()
+  Timeline.record(:ordered(gate, order.role, order.from, order.to))
   Gates.start(order)
-  drill_clock.sleep(Control.state(gate).drive.start_seconds)
+  drill_clock.sleep(state.drive.start_seconds)
   Control.motor_running(gate)
 
-  while Gates.position(gate) != target { drill_clock.tick() }
+  while is_under_way(
+    state,
+    Gates.position(gate),
+    drill_clock.now() - started_at,
+    patience_seconds,
+  ) {
+    drill_clock.tick()
+  }
+
   Gates.stop(gate)
   Control.motor_stopped(gate)
   hear_from(gate)
@@ -47,9 +56,20 @@ fn wait_for_order(gate: Size) -> Order {
   }
 }
 
+// Returns whether a motor that started `seconds` ago should be left on. It's stopped once its gate
+// has arrived, or is too late in moving one more centimeter.
+fn is_under_way(state: GateState, reported: Cm?, seconds: Int, patience_seconds: Int) -> Bool {
+  if reported == state.span.low { return false }
+  awaited = if reported is some(opening) { opening - 1 } else { state.span.low }
+  seconds < state.drive.seconds_to_travel(state.span.high - awaited) + patience_seconds
+}
+
 // Asks a gate whose motor is off where it stopped.
 fn hear_from(gate: Size) {
   opening = Gates.position(gate) else return
-  Control.report(gate, opening)
-  Timeline.record(:arrived(gate, opening))
+  match Control.report(gate, opening) {
+    :arrived => Timeline.record(:arrived(gate, opening))
+    :try_backup => Timeline.record(:trying_backup(gate, opening))
+    :given_up => Timeline.record(:given_up(gate, Control.state(gate).role, opening))
+  }
 }

@@ -1,7 +1,7 @@
 import ./barrier { Span }
 import ./drill { Drill }
 import ./drill_clock { DrillClock, Turns }
-import ./samples { drill_with, site_with }
+import ./samples { drill_with, jam, site_with }
 import ./simulator { Instruments, Measurements, Simulator }
 import ./timeline { Event }
 
@@ -25,7 +25,7 @@ fn run(exercise: Drill) -> Run {
 // Returns the second and the gate of each order.
 fn starts() -> List<(Int, Int)> {
   Timeline.events.filter_map(((second, event)) => {
-    if event is :ordered(gate, _, _) { (second, Int(gate)) } else { none }
+    if event is :ordered(gate, _, _, _) { (second, Int(gate)) } else { none }
   })
 }
 
@@ -55,4 +55,40 @@ test "a step that's longer than the allowed difference is cut short" {
 test "a barrier that's already closed gets no orders" {
   expect run(drill_with(site_with([0, 0]))).seconds == 0
   expect Timeline.events.is_empty()
+}
+
+// Returns the events that aren't part of an ordinary stage, each with its second.
+fn incidents() -> List<(Int, Event)> {
+  Timeline.events.filter(((_, event)) => {
+    event is not :ordered(_, _, _, _) | :arrived(_, _) | :stage_ended(_, _)
+  })
+}
+
+// G1 should reach 34 cm after 2 + 6 seconds, and gets 5 more.
+test "a gate that sticks is stopped early, and closes on its backup drive" {
+  outcome = run(drill_with(site_with([40, 40]), [jam("G1", :main, 35)]))
+  expect incidents() == [(13, :trying_backup(0, 35))]
+  expect Timeline.events.has((22, :ordered(0, :backup, 35, 15)))
+  expect outcome.real.openings_cm == [0, 0]
+}
+
+test "a gate is given up when its backup drive can't move it either" {
+  outcome = run(drill_with(site_with([40, 40]), [jam("G1", :main, 35), jam("G1", :backup, 99)]))
+  expect incidents() == [(13, :trying_backup(0, 35)), (32, :given_up(0, :backup, 35))]
+  expect outcome.real.openings_cm == [35, 5]
+}
+
+test "a gate with no backup drive is given up at once" {
+  var site = site_with([40])
+  site.gates[0].backup = none
+  expect run(drill_with(site, [jam("G1", :main, 35)])).real.openings_cm == [35]
+  expect incidents() == [(13, :given_up(0, :main, 35))]
+}
+
+test "a very slow gate isn't mistaken for a stuck one, even with no patience" {
+  var site = site_with([25])
+  site.patience_seconds = 0
+  site.gates[0].main.cm_per_minute = each(1, 7, 59)
+  expect run(drill_with(site)).real.openings_cm == [0]
+  expect incidents().is_empty()
 }
