@@ -79,6 +79,15 @@ pub fn Barrier.state(self, gate: Size) -> GateState { @gates[gate] }
 
 pub fn Barrier.spans(self) -> List<Span> { @gates.map(gate => gate.span) }
 
+pub fn Barrier.unreported_gates(self) -> List<Size> {
+  var found = List<Size>()
+  for gate, state in @gates {
+    if state.phase is :unreported { found.push(gate) }
+  }
+
+  found
+}
+
 // Returns where a gate may be sent now, or none if it has to stay where it is. Each neighbor is
 // taken to be at the top of its span, since it may have stopped there.
 pub fn Barrier.next_target(self, gate: Size) -> Cm? {

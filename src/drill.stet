@@ -1,13 +1,18 @@
 // Reads a drill file, and refuses one that can't be run safely.
 import json { Json }
-import ./site { Amount, Cm, Drive, Name, Role, Site }
+import ./site { Amount, Cm, Drive, Name, Positive, Role, Site }
 
-pub data Water { level_cm: Amount, arrives_at_second: Amount }
+pub data Water { level_cm: Amount, arrives_at_second: Positive }
 
 // This drive can't take its gate below `at_cm`.
 pub data Jam { gate: Name, drive: Role, at_cm: Cm }
 
-pub type Fault = jam(Jam)
+// This gate's sensor says nothing from one second until just before another, or for good.
+pub data Silence { gate: Name, from_second: Amount, until_second: Amount? = none }
+  where from_second < (until_second else from_second + 1),
+    "until_second has to be after from_second"
+
+pub type Fault = jam(Jam) | silence(Silence)
 
 pub Fault is Json { tag = :member("type") }
 
@@ -66,6 +71,7 @@ fn check_fault(barrier: Site, fault: Fault) {
     :jam(jam) => if barrier.gates[gate_named(barrier, jam.gate)].drive(jam.drive) is none {
       fail Invalid { message: "{jam.gate} has no backup drive to jam" }
     }
+    :silence(silence) => _ = gate_named(barrier, silence.gate)
   }
 }
 

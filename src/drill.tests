@@ -1,4 +1,4 @@
-import ./samples { jam, two_gates, two_gates_with }
+import ./samples { jam, silence, two_gates, two_gates_with }
 
 // Returns why the sample is refused once `from` is replaced by `to`.
 fn refusal(from: Str, to: Str) -> Text {
@@ -61,6 +61,15 @@ test "a jam has to name a gate and a drive that exist" {
   }
 
   expect parse(two_gates_with(fault.replace("West", "South"))) fails Invalid {
+    message: "a fault names South, which isn't a gate",
+  }
+}
+
+test "a silence has to name a gate, and end after it begins" {
+  fault = `{"type": "silence", "gate": "East", "from_second": 5, "until_second": 6}`
+  expect parse(two_gates_with(fault)).faults == [silence("East", 5, 6)]
+  expect parse(two_gates_with(fault.replace("6", "5"))) fails Invalid { .. }
+  expect parse(two_gates_with(fault.replace("East", "South"))) fails Invalid {
     message: "a fault names South, which isn't a gate",
   }
 }

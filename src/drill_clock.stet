@@ -42,15 +42,21 @@ fn Turns.next_second(edit self) {
 // Returns how many seconds the drill has been going.
 pub fn now() -> Size { DrillClock.now() }
 
-// Runs `count` tasks, numbered from 0, until all have ended. Calls of this can't be nested.
-pub fn together(count: Size, work: concurrent fn(Int)) {
-  DrillClock.begin(count)
-  tasks.each_index(count, task => {
-    wait_for_turn(task)
-    work(task)
-    _ = DrillClock.end_turn(false)
-    hand_over()
-  })
+// Runs `count` tasks of `work`, numbered from 0, and `supervise`, until all have ended. In each
+// second, `supervise` has the last turn. Calls of this can't be nested.
+pub fn together(count: Size, work: concurrent fn(Int), supervise: fn()) {
+  DrillClock.begin(count + 1)
+  _ = tasks.all(
+    () => take_part(count, supervise),
+    () => tasks.each_index(count, task => take_part(task, () => work(task))),
+  )
+}
+
+fn take_part(task: Int, work: fn()) {
+  wait_for_turn(task)
+  work()
+  _ = DrillClock.end_turn(false)
+  hand_over()
 }
 
 // Returns whether all the other tasks that were started with this one have ended.

@@ -10,30 +10,40 @@ with DrillClock = Turns(), Diary = Entries {}
 
 test "tasks wait at the same time, and take turns in order however they're scheduled" {
   naps = [3, 1, 2]
-  simulate(only: [], () => together(3, task => {
-    for _ in 0..2 {
-      sleep(naps[task])
-      Diary.add(now(), task)
-    }
-  }))
+  simulate(
+    only: [],
+    () => together(
+      3,
+      task => {
+        for _ in 0..2 {
+          sleep(naps[task])
+          Diary.add(now(), task)
+        }
+      },
+      () => {},
+    ),
+  )
 
   expect Diary.all() == [(1, 1), (2, 1), (2, 2), (3, 0), (4, 2), (6, 0)]
   expect now() == 6
 }
 
-test "the last task sees in the same second that the others have ended" {
-  together(3, task => {
-    if task < 2 { return sleep(task + 4) }
-    while not is_alone() { tick() }
-  })
+test "the supervisor sees in the same second that the others have ended" {
+  together(
+    2,
+    task => sleep(task + 4),
+    () => {
+      while not is_alone() { tick() }
+    },
+  )
 
   expect now() == 5
 }
 
 test "one group of tasks begins when the one before it ended" {
-  together(2, _ => sleep(2))
-  together(0, _ => sleep(9))
-  together(1, _ => sleep(3))
+  together(2, _ => sleep(2), () => {})
+  together(0, _ => sleep(9), () => {})
+  together(1, _ => sleep(3), () => {})
   expect now() == 5
 }
 

@@ -39,7 +39,7 @@ fn main() -> u8 {
   with DrillClock = Turns() {
     with Gates = Simulator(exercise),
         Timeline = (Printer { names, shows_movements: options.verbose }) {
-      _ = worker.close_gates(exercise.barrier)
+      _ = worker.close_gates(exercise.barrier, exercise.water)
     }
   }
 

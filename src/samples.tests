@@ -1,6 +1,6 @@
 // Small barriers that the tests of several modules share.
-import ./drill { Drill, Fault, Jam, Water }
-import ./site { Cm, Drive, Gate, Role, Site }
+import ./drill { Drill, Fault, Jam, Silence, Water }
+import ./site { Amount, Cm, Drive, Gate, Role, Site }
 
 // 1 cm a second.
 pub const main_drive = Drive { cm_per_minute: 60, start_kw: 50, start_seconds: 2, run_kw: 20 }
@@ -42,6 +42,10 @@ pub fn drill_with(barrier: Site, faults: List<Fault> = [], arrives_at_second: In
 }
 
 pub fn jam(gate: Str, drive: Role, at_cm: Cm) -> Fault { :jam(Jam { gate, drive, at_cm }) }
+
+pub fn silence(gate: Str, from_second: Amount, until_second: Amount? = none) -> Fault {
+  :silence(Silence { gate, from_second, until_second })
+}
 
 // Returns the file for two gates, with these faults in JSON.
 pub fn two_gates_with(faults: Str) -> Text {

@@ -84,6 +84,14 @@ fn Simulator.lowest_reach(self, gate: Size, role: Role) -> Cm {
   lowest
 }
 
+fn Simulator.is_silent(self, gate: Size) -> Bool {
+  @faults.any(fault => {
+    :silence(silence) = fault else return false
+    has_ended = silence.until_second is some(until) and until <= @second
+    silence.gate == @site.gates[gate].name and silence.from_second <= @second and not has_ended
+  })
+}
+
 pub Simulator is Gates {
   fn start(edit self, take order: Order) {
     @catch_up()
@@ -105,7 +113,7 @@ pub Simulator is Gates {
 
   fn position(edit self, gate: Size) -> Cm? {
     @catch_up()
-    @measured.openings_cm[gate]
+    if @is_silent(gate) { none } else { @measured.openings_cm[gate] }
   }
 }
 

@@ -3,7 +3,9 @@ import ./drill_clock { DrillClock, Turns }
 import ./samples { drill_with, site_with }
 
 // Runs a test as the only task on the drill's clock.
-fn on_the_clock(scene: concurrent fn()) { drill_clock.together(1, _ => scene()) }
+fn on_the_clock(scene: fn()) {
+  drill_clock.together(0, _ => {}, scene)
+}
 
 // Starts a gate on its first step, with no regard for the other gates or for the power.
 fn send(gate: Size) {

@@ -8,6 +8,8 @@ pub type Event =
   | arrived(gate: Size, opening: Cm)
   | trying_backup(gate: Size, opening: Cm)
   | given_up(gate: Size, role: Role, opening: Cm)
+  | went_silent(gate: Size, span: Span)
+  | heard_again(gate: Size, opening: Cm)
   | stage_ended(number: Int, openings: List<Span>)
 
 pub port Timeline {
@@ -36,6 +38,9 @@ fn Printer.describe(self, event: Event) -> Text {
       "{@names[gate]} sticks at {opening} cm, and has no backup drive."
     :given_up(gate, :backup, opening) =>
       "{@names[gate]} sticks at {opening} cm on its backup drive too."
+    :went_silent(gate, span) =>
+      "{@names[gate]}'s sensor is silent. It may be anywhere from {span.low} to {span.high} cm."
+    :heard_again(gate, opening) => "{@names[gate]}'s sensor is back, and reports {opening} cm."
     :stage_ended(number, openings) => "Stage {number} done:".pad_end(15) + columns(openings)
   }
 }

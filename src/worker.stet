@@ -1,25 +1,60 @@
 // Closes the gates in stages. In a stage, every gate that can move has a task of its own, which
-// waits for power, gives one short order and follows the gate's reports.
+// waits for power, gives one short order and follows the gate's reports. One more task keeps watch.
 import ./barrier { Barrier, GateState, Order }
+import ./drill { Water }
 import ./drill_clock
 import ./gates { Gates }
 import ./planner
 import ./site { Cm, Site }
 import ./timeline { Timeline }
 
-shared port Control = Barrier { snapshot, state, start, motor_running, motor_stopped, report }
+shared port Control = Barrier {
+  snapshot,
+  state,
+  unreported_gates,
+  start,
+  motor_running,
+  motor_stopped,
+  report,
+}
 
-// Returns what's known about the gates once none of them can move.
-pub fn close_gates(site: Site) -> Barrier {
+// Returns what's known about the gates once none of them can move. A silent sensor is waited for
+// until the water arrives.
+pub fn close_gates(site: Site, water: Water) -> Barrier {
   with Control = Barrier(site) {
     var stage = 0
     loop {
       movers = planner.next_stage(Control.snapshot())
-      if movers.is_empty() { return Control.snapshot() }
-      stage += 1
-      drill_clock.together(movers.size, task => move_gate(movers[task], site.patience_seconds))
-      Timeline.record(:stage_ended(stage, Control.snapshot().spans()))
+      if movers.is_empty() and not is_worth_waiting(water) { return Control.snapshot() }
+      drill_clock.together(
+        movers.size,
+        task => move_gate(movers[task], site.patience_seconds),
+        () => keep_watch(),
+      )
+
+      if not movers.is_empty() {
+        stage += 1
+        Timeline.record(:stage_ended(stage, Control.snapshot().spans()))
+      }
     }
+  }
+}
+
+fn is_worth_waiting(water: Water) -> Bool {
+  drill_clock.now() < water.arrives_at_second and not Control.unreported_gates().is_empty()
+}
+
+// Listens for silent sensors until the stage ends, or for one second if no gate is moving.
+fn keep_watch() {
+  loop {
+    drill_clock.tick()
+    for gate in Control.unreported_gates() {
+      opening = Gates.position(gate) else continue
+      Timeline.record(:heard_again(gate, opening))
+      accept_report(gate, opening)
+    }
+
+    if drill_clock.is_alone() { return }
   }
 }
 
@@ -43,7 +78,10 @@ fn move_gate(gate: Size, patience_seconds: Int) {
 
   Gates.stop(gate)
   Control.motor_stopped(gate)
-  hear_from(gate)
+  match Gates.position(gate) {
+    some(opening) => accept_report(gate, opening)
+    none => Timeline.record(:went_silent(gate, state.span))
+  }
 }
 
 fn wait_for_order(gate: Size) -> Order {
@@ -57,16 +95,15 @@ fn wait_for_order(gate: Size) -> Order {
 }
 
 // Returns whether a motor that started `seconds` ago should be left on. It's stopped once its gate
-// has arrived, or is too late in moving one more centimeter.
+// has arrived, or is too late in moving one more centimeter. With a silent sensor, the whole
+// movement is given its time.
 fn is_under_way(state: GateState, reported: Cm?, seconds: Int, patience_seconds: Int) -> Bool {
   if reported == state.span.low { return false }
   awaited = if reported is some(opening) { opening - 1 } else { state.span.low }
   seconds < state.drive.seconds_to_travel(state.span.high - awaited) + patience_seconds
 }
 
-// Asks a gate whose motor is off where it stopped.
-fn hear_from(gate: Size) {
-  opening = Gates.position(gate) else return
+fn accept_report(gate: Size, opening: Cm) {
   match Control.report(gate, opening) {
     :arrived => Timeline.record(:arrived(gate, opening))
     :try_backup => Timeline.record(:trying_backup(gate, opening))

@@ -1,7 +1,7 @@
 import ./barrier { Span }
 import ./drill { Drill }
 import ./drill_clock { DrillClock, Turns }
-import ./samples { drill_with, jam, site_with }
+import ./samples { drill_with, jam, silence, site_with }
 import ./simulator { Instruments, Measurements, Simulator }
 import ./timeline { Event }
 
@@ -17,7 +17,7 @@ data Run { spans: List<Span>, real: Measurements, seconds: Int }
 
 fn run(exercise: Drill) -> Run {
   with Gates, Instruments = Simulator(exercise) {
-    spans = close_gates(exercise.barrier).spans()
+    spans = close_gates(exercise.barrier, exercise.water).spans()
     Run { spans, real: Instruments.measurements(), seconds: drill_clock.now() }
   }
 }
@@ -90,5 +90,34 @@ test "a very slow gate isn't mistaken for a stuck one, even with no patience" {
   site.patience_seconds = 0
   site.gates[0].main.cm_per_minute = each(1, 7, 59)
   expect run(drill_with(site)).real.openings_cm == [0]
+  expect incidents().is_empty()
+}
+
+test "neighbors stay within reach of the top of a silent gate's movement" {
+  outcome = run(drill_with(site_with([100, 100, 100]), [silence("G1", 10)]))
+  expect incidents() == [(27, :went_silent(0, Span { low: 80, high: 100 }))]
+  expect outcome.spans.map(span => (span.low, span.high)) == [(80, 100), (70, 70), (40, 40)]
+  expect outcome.seconds == 600  // The worker listened until the water came.
+}
+
+test "that's safe even if the silent gate never moved" {
+  outcome = run(drill_with(site_with([100, 100]), [silence("G1", 0), jam("G1", :main, 100)]))
+  expect outcome.real.openings_cm == [100, 70] and outcome.real.widest_differences_cm == [30]
+}
+
+test "closing goes on when a sensor comes back" {
+  outcome = run(drill_with(site_with([100, 100]), [silence("G1", 10, 200)]))
+  expect incidents().last() == (200, :heard_again(0, 80))
+  expect outcome.real.openings_cm == [0, 0]
+}
+
+test "a jam that a silent sensor hid is found when it comes back" {
+  outcome = run(drill_with(site_with([100, 100]), [silence("G1", 0, 30), jam("G1", :main, 90)]))
+  expect incidents()[1..] == [(30, :heard_again(0, 90)), (30, :trying_backup(0, 90))]
+  expect outcome.real.openings_cm == [0, 0]
+}
+
+test "a silence in the middle of a movement holds nothing up" {
+  expect run(drill_with(site_with([20]), [silence("G1", 3, 21)])).seconds == 22
   expect incidents().is_empty()
 }
