@@ -19,6 +19,9 @@ pub type GateState {
   pub readonly phase: Phase = :resting,
 }
 
+// Returns whether this gate can't be given orders, for now or for good.
+pub fn GateState.is_held(self) -> Bool { @phase is :unreported | :stuck }
+
 // The most that this gate's motor can be drawing.
 spec fn GateState.draw_kw(self) -> Int {
   match @phase {
@@ -92,6 +95,13 @@ pub fn Barrier.unreported_gates(self) -> List<Size> {
 // taken to be at the top of its span, since it may have stopped there.
 pub fn Barrier.next_target(self, gate: Size) -> Cm? {
   require gate < @gates.size
+
+  // An open gate is only kept from moving if a neighbor may be as far above it as is allowed.
+  spec high = @gates[gate].span.high
+  claim if result is none and @gates[gate].phase is :resting and high > 0 {
+    (gate > 0 and @gates[gate - 1].span.high - high == @site.allowed_cm(gate - 1))
+      or (gate + 1 < @gates.size and @gates[gate + 1].span.high - high == @site.allowed_cm(gate))
+  }
 
   if @gates[gate].phase is not :resting { return none }
   opening = @gates[gate].span.high

@@ -10,6 +10,7 @@ pub type Event =
   | given_up(gate: Size, role: Role, opening: Cm)
   | went_silent(gate: Size, span: Span)
   | heard_again(gate: Size, opening: Cm)
+  | replanned(lowest_openings: List<Cm>)
   | stage_ended(number: Int, openings: List<Span>)
 
 pub port Timeline {
@@ -41,12 +42,15 @@ fn Printer.describe(self, event: Event) -> Text {
     :went_silent(gate, span) =>
       "{@names[gate]}'s sensor is silent. It may be anywhere from {span.low} to {span.high} cm."
     :heard_again(gate, opening) => "{@names[gate]}'s sensor is back, and reports {opening} cm."
-    :stage_ended(number, openings) => "Stage {number} done:".pad_end(15) + columns(openings)
+    :stage_ended(number, openings) =>
+      row("Stage {number} done:", openings.map(span => span_text(span)))
+    :replanned(lowest_openings) => row("New plan, to:", lowest_openings.map(opening => "{opening}"))
   }
 }
 
-fn columns(openings: [Span]) -> Text {
-  openings.map(span => " " + span_text(span).pad_start(4)).join("")
+// A line with a column for each gate.
+fn row(title: Str, cells: [Text]) -> Text {
+  title.pad_end(15) + cells.map(cell => " " + cell.pad_start(4)).join("")
 }
 
 pub fn span_text(span: Span) -> Text {

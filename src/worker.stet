@@ -22,7 +22,7 @@ shared port Control = Barrier {
 // until the water arrives.
 pub fn close_gates(site: Site, water: Water) -> Barrier {
   with Control = Barrier(site) {
-    var stage = 0
+    var stage = 0, plan: List<Cm> = List.filled(site.gates.size, 0)
     loop {
       movers = planner.next_stage(Control.snapshot())
       if movers.is_empty() and not is_worth_waiting(water) { return Control.snapshot() }
@@ -36,8 +36,18 @@ pub fn close_gates(site: Site, water: Water) -> Barrier {
         stage += 1
         Timeline.record(:stage_ended(stage, Control.snapshot().spans()))
       }
+
+      replan(edit plan)
     }
   }
+}
+
+// Works out how far the gates may still go, and announces that if it has changed.
+fn replan(edit plan: List<Cm>) {
+  lowest = planner.lowest_openings(Control.snapshot())
+  if lowest == plan { return }
+  plan = lowest
+  Timeline.record(:replanned(plan))
 }
 
 fn is_worth_waiting(water: Water) -> Bool {

@@ -1,5 +1,5 @@
 import ./barrier { Span }
-import ./drill { Drill }
+import ./drill { Drill, Fault }
 import ./drill_clock { DrillClock, Turns }
 import ./samples { drill_with, jam, silence, site_with }
 import ./simulator { Instruments, Measurements, Simulator }
@@ -60,7 +60,7 @@ test "a barrier that's already closed gets no orders" {
 // Returns the events that aren't part of an ordinary stage, each with its second.
 fn incidents() -> List<(Int, Event)> {
   Timeline.events.filter(((_, event)) => {
-    event is not :ordered(_, _, _, _) | :arrived(_, _) | :stage_ended(_, _)
+    event is not :ordered(_, _, _, _) | :arrived(_, _) | :replanned(_) | :stage_ended(_, _)
   })
 }
 
@@ -120,4 +120,27 @@ test "a jam that a silent sensor hid is found when it comes back" {
 test "a silence in the middle of a movement holds nothing up" {
   expect run(drill_with(site_with([20]), [silence("G1", 3, 21)])).seconds == 22
   expect incidents().is_empty()
+}
+
+fn plans() -> List<List<Cm>> {
+  Timeline.events.filter_map(((_, event)) => if event is :replanned(plan) { plan } else { none })
+}
+
+fn stuck_at(gate: Str, opening: Cm) -> List<Fault> {
+  [jam(gate, :main, opening), jam(gate, :backup, opening)]
+}
+
+test "the others close in steps on both sides of a stuck gate, as the new plan says" {
+  var site = site_with([100, 100, 100, 100, 100, 100])
+  site.gates[1].max_difference_to_next_cm = 10
+  outcome = run(drill_with(site, stuck_at("G3", 75)))
+  expect plans() == [[35, 65, 75, 45, 15, 0]]
+  expect outcome.real.openings_cm == [35, 65, 75, 45, 15, 0]
+}
+
+test "the plan changes with each gate that's given up or heard from again" {
+  faults = stuck_at("G1", 85) + [silence("G4", 50, 300)]
+  outcome = run(drill_with(site_with([100, 100, 100, 100]), faults))
+  expect plans() == [[85, 55, 25, 0], [85, 55, 30, 60], [85, 55, 25, 0]]
+  expect outcome.real.openings_cm == [85, 55, 25, 0]
 }
