@@ -74,7 +74,7 @@ pub fn Barrier.new(site: Site) -> Barrier {
   Barrier { site, gates }
 }
 
-fn exactly(opening: Cm) -> Span { Span { low: opening, high: opening } }
+pub fn exactly(opening: Cm) -> Span { Span { low: opening, high: opening } }
 
 pub fn Barrier.snapshot(self) -> Barrier { self }
 

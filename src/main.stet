@@ -1,13 +1,15 @@
 // barrier-drill [--verbose] FILE
 //
-// Runs the drill that a file describes.
+// Runs the drill that a file describes. Exits with 0 if every gate closed in time, with 1 if not,
+// and with 2 if the drill can't be run.
 import cli
 import io
 import system
 import ./drill { Drill }
 import ./drill_clock { DrillClock, Turns }
 import ./gates { Gates }
-import ./simulator { Simulator }
+import ./report
+import ./simulator { Instruments, Simulator }
 import ./timeline { Printer, Timeline }
 import ./worker
 
@@ -29,19 +31,22 @@ fn read_drill(file: cli.FileOrDash) -> Drill {
   drill.parse(source)
 }
 
+// Prints the timeline and the report, and returns the exit code.
+fn run(exercise: Drill, shows_movements: Bool) -> u8 {
+  printer = Printer(exercise.barrier, shows_movements)
+  with Gates, Instruments = Simulator(exercise), Timeline = printer {
+    outcome = worker.close_gates(exercise.barrier, exercise.water)
+    Console.print("\n{report.text(exercise, outcome, Instruments.measurements())}")
+    verdict = report.verdict(outcome.closed_at, exercise.water.arrives_at_second)
+    if verdict is :in_time(_) { 0 } else { 1 }
+  }
+}
+
 fn main() -> u8 {
   options = cli.read<Options>(program) catch e { return cli.report(e) }
   exercise = read_drill(options.file) catch e {
     return io.report(2, "{program}: {system.unquoted_line(e.message)}")
   }
 
-  names = exercise.barrier.gates.map(gate => gate.name)
-  with DrillClock = Turns() {
-    with Gates = Simulator(exercise),
-        Timeline = (Printer { names, shows_movements: options.verbose }) {
-      _ = worker.close_gates(exercise.barrier, exercise.water)
-    }
-  }
-
-  0
+  with DrillClock = Turns() { run(exercise, options.verbose) }
 }

@@ -1,6 +1,6 @@
 // These tests run the real main on a simulated machine.
 import server/scenarios { CommandResult, run_command }
-import ./samples { two_gates }
+import ./samples { two_gates, two_gates_with }
 
 fn with_tool(scene: fn()) {
   scenarios.run(main, autostart: false, files: [("drill.json", two_gates)], scene)
@@ -23,14 +23,85 @@ test "a drill that can't be read or run exits with 2" with scenarios {
   })
 }
 
-test "the timeline has a line for each stage, and with --verbose for each movement" with scenarios {
+test "--verbose shows each movement" with scenarios {
   with_tool(() => {
-    expect run_command("drill.json").stdout.starts_with("  0:22  Stage 1 done:     40   30\n")
-    expect run_command("drill.json --verbose").stdout.lines().first_items(4) == [
+    expect run_command("drill.json --verbose").stdout.lines()[2..6] == [
       "  0:00  West is ordered from 60 to 40 cm on its main drive.",
       "  0:02  East is ordered from 50 to 30 cm on its main drive.",
       "  0:14  East reports 30 cm.",
       "  0:22  West reports 40 cm.",
     ]
+  })
+}
+
+test "a drill with no faults closes in time" with scenarios {
+  expected = """
+      0:00  Water at 300 cm is due at 2:00.
+      0:00  Openings, cm:   60  50
+      0:22  Stage 1 done:   40  30
+      0:44  Stage 2 done:   20  10
+      1:06  Stage 3 done:    0   0
+
+    Gate  Open to the water  Opening left  Widest gap to next  State
+    West               0 cm          0 cm         18 of 30 cm  closed at 1:06
+    East               0 cm          0 cm                      closed at 0:53
+
+    Peak load: 80 of 80 kW.
+    CLOSED IN TIME, with 0:54 to spare.
+
+    """
+  with_tool(() => {
+    expect run_command("drill.json") == CommandResult { stdout: expected }
+  })
+}
+
+test "a gate that closes as the water arrives is in time, and a second later is late"
+    with scenarios {
+  with_tool(() => {
+    due_at = `"arrives_at_second": `
+    just = run_command("-", input: two_gates.replace(due_at + "120", due_at + "66"))
+    expect just.exit_code == 0 and just.stdout.ends_with("CLOSED IN TIME, with 0:00 to spare.\n")
+
+    late = run_command("-", input: two_gates.replace(due_at + "120", due_at + "65"))
+    expect late.exit_code == 1
+    expect late.stdout.contains("  1:05  The water arrives.\n")
+    expect late.stdout.contains("West         0 to 20 cm          0 cm")
+    expect late.stdout.ends_with("CLOSED LATE, 0:01 after the water arrived.\n")
+  })
+}
+
+test "a gate that sticks holds its neighbor open" with scenarios {
+  drill_file = two_gates_with(`{"type": "jam", "gate": "East", "drive": "main", "at_cm": 45}`)
+  expected = """
+      0:00  Water at 300 cm is due at 2:00.
+      0:00  Openings, cm:   60  50
+      0:12  East sticks at 45 cm, and has no backup drive.
+      0:22  Stage 1 done:   40  45
+      0:22  New plan, to:   15  45
+      0:44  Stage 2 done:   20  45
+      0:51  Stage 3 done:   15  45
+
+    Gate  Open to the water  Opening left  Widest gap to next  State
+    West              15 cm         15 cm         30 of 30 cm  held by a neighbor
+    East              45 cm         45 cm                      stuck
+
+    Peak load: 80 of 80 kW.
+    NOT CLOSED: 2 gates may still be open.
+
+    """
+  with_tool(() => {
+    expect run_command("-", input: drill_file) == CommandResult { exit_code: 1, stdout: expected }
+  })
+}
+
+test "a gate that closed without saying so isn't reported as closed" with scenarios {
+  drill_file = two_gates_with(`{"type": "silence", "gate": "East", "from_second": 50}`)
+  with_tool(() => {
+    ending = run_command("-", input: drill_file)
+    expect ending.exit_code == 1
+    expect ending.stdout.contains("East's sensor is silent. It may be anywhere from 0 to 10 cm.\n")
+    expect ending.stdout.contains("Stage 3 done:    0  10?\n")
+    expect ending.stdout.contains("0 to 10 cm                      sensor silent, really at 0 cm\n")
+    expect ending.stdout.ends_with("NOT CLOSED: 1 gate may still be open.\n")
   })
 }

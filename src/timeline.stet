@@ -1,9 +1,12 @@
 // What happens during a drill, and how it's put into words.
 import ./barrier { Span }
+import ./drill { Water }
 import ./drill_clock
-import ./site { Cm, Role }
+import ./site { Cm, Role, Site }
 
 pub type Event =
+  | forecast(Water)
+  | began(openings: List<Span>)
   | ordered(gate: Size, role: Role, from: Cm, to: Cm)
   | arrived(gate: Size, opening: Cm)
   | trying_backup(gate: Size, opening: Cm)
@@ -12,13 +15,23 @@ pub type Event =
   | heard_again(gate: Size, opening: Cm)
   | replanned(lowest_openings: List<Cm>)
   | stage_ended(number: Int, openings: List<Span>)
+  | water_arrived
 
 pub port Timeline {
   record(take event: Event)
 }
 
 // Prints each event as it happens.
-pub data Printer { names: List<Text>, shows_movements: Bool }
+pub type Printer { names: List<Text>, column_width: Size, shows_movements: Bool }
+
+pub fn Printer.new(site: Site, shows_movements: Bool) -> Printer {
+  widest = site.gates.map(gate => gate.opening_cm).max() else panic("a site has a gate")
+  Printer {
+    names: site.gates.map(gate => gate.name),
+    column_width: "{widest}".size + 1,
+    shows_movements,
+  }
+}
 
 pub Printer is Timeline {
   fn record(self, take event: Event) {
@@ -30,6 +43,9 @@ pub Printer is Timeline {
 
 fn Printer.describe(self, event: Event) -> Text {
   match event {
+    :forecast(water) => "Water at {water.level_cm} cm is due at {drill_clock.minutes_and_seconds(water.arrives_at_second)}."
+    :began(openings) => @row("Openings, cm:", openings)
+    :water_arrived => "The water arrives."
     :ordered(gate, role, from, to) =>
       "{@names[gate]} is ordered from {from} to {to} cm on its {role.name} drive."
     :arrived(gate, opening) => "{@names[gate]} reports {opening} cm."
@@ -42,17 +58,20 @@ fn Printer.describe(self, event: Event) -> Text {
     :went_silent(gate, span) =>
       "{@names[gate]}'s sensor is silent. It may be anywhere from {span.low} to {span.high} cm."
     :heard_again(gate, opening) => "{@names[gate]}'s sensor is back, and reports {opening} cm."
-    :stage_ended(number, openings) =>
-      row("Stage {number} done:", openings.map(span => span_text(span)))
-    :replanned(lowest_openings) => row("New plan, to:", lowest_openings.map(opening => "{opening}"))
+    :stage_ended(number, openings) => @row("Stage {number} done:", openings)
+    :replanned(lowest_openings) =>
+      @row("New plan, to:", lowest_openings.map(opening => barrier.exactly(opening)))
   }
 }
 
-// A line with a column for each gate.
-fn row(title: Str, cells: [Text]) -> Text {
-  title.pad_end(15) + cells.map(cell => " " + cell.pad_start(4)).join("")
-}
+// A line with a column for each gate. If a gate's position isn't known, this shows the widest that
+// it may be open, and a question mark.
+fn Printer.row(self, title: Str, openings: [Span]) -> Text {
+  var line = title.pad_end(15)
+  for span in openings {
+    line.add("{span.high}".pad_start(@column_width))
+    line.add(if span.low == span.high { " " } else { "?" })
+  }
 
-pub fn span_text(span: Span) -> Text {
-  if span.low == span.high { "{span.low}" } else { "{span.low}-{span.high}" }
+  line.trim_end()
 }

@@ -1,6 +1,6 @@
 // Closes the gates in stages. In a stage, every gate that can move has a task of its own, which
 // waits for power, gives one short order and follows the gate's reports. One more task keeps watch.
-import ./barrier { Barrier, GateState, Order }
+import ./barrier { Barrier, GateState, Order, Span }
 import ./drill { Water }
 import ./drill_clock
 import ./gates { Gates }
@@ -10,6 +10,7 @@ import ./timeline { Timeline }
 
 shared port Control = Barrier {
   snapshot,
+  spans,
   state,
   unreported_gates,
   start,
@@ -18,26 +19,45 @@ shared port Control = Barrier {
   report,
 }
 
-// Returns what's known about the gates once none of them can move. A silent sensor is waited for
-// until the water arrives.
-pub fn close_gates(site: Site, water: Water) -> Barrier {
+pub data Outcome {
+  barrier: Barrier,           // what's known about the gates in the end
+  open_to_water: List<Span>,  // their openings when the water arrives
+  closed_at: List<Size?>,     // the second at which each one reported that it was closed
+}
+
+// What the task that keeps watch has seen so far.
+type Watch { water: Water, closed_at: List<Size?>, open_to_water: List<Span>? = none }
+
+// Runs stages until no gate can move. A silent sensor is waited for until the water arrives.
+pub fn close_gates(site: Site, water: Water) -> Outcome {
   with Control = Barrier(site) {
     var stage = 0, plan: List<Cm> = List.filled(site.gates.size, 0)
+    var watch = Watch { water, closed_at: List.filled(site.gates.size, none) }
+    watch.note_closed_gates()
+    Timeline.record(:forecast(water))
+    Timeline.record(:began(Control.spans()))
+
     loop {
       movers = planner.next_stage(Control.snapshot())
-      if movers.is_empty() and not is_worth_waiting(water) { return Control.snapshot() }
+      if movers.is_empty() and not is_worth_waiting(water) { break }
       drill_clock.together(
         movers.size,
         task => move_gate(movers[task], site.patience_seconds),
-        () => keep_watch(),
+        () => watch.keep(),
       )
 
       if not movers.is_empty() {
         stage += 1
-        Timeline.record(:stage_ended(stage, Control.snapshot().spans()))
+        Timeline.record(:stage_ended(stage, Control.spans()))
       }
 
       replan(edit plan)
+    }
+
+    Outcome {
+      barrier: Control.snapshot(),
+      open_to_water: watch.open_to_water else Control.spans(),
+      closed_at: watch.closed_at,
     }
   }
 }
@@ -54,17 +74,32 @@ fn is_worth_waiting(water: Water) -> Bool {
   drill_clock.now() < water.arrives_at_second and not Control.unreported_gates().is_empty()
 }
 
-// Listens for silent sensors until the stage ends, or for one second if no gate is moving.
-fn keep_watch() {
+// Keeps watch until the stage ends, or for one second if no gate is moving.
+fn Watch.keep(edit self) {
   loop {
     drill_clock.tick()
-    for gate in Control.unreported_gates() {
-      opening = Gates.position(gate) else continue
-      Timeline.record(:heard_again(gate, opening))
-      accept_report(gate, opening)
+    listen_to_silent_sensors()
+    @note_closed_gates()
+    if drill_clock.now() == @water.arrives_at_second {
+      @open_to_water = Control.spans()
+      Timeline.record(:water_arrived)
     }
 
     if drill_clock.is_alone() { return }
+  }
+}
+
+fn Watch.note_closed_gates(edit self) {
+  for gate, span in Control.spans() {
+    if span.high == 0 and @closed_at[gate] is none { @closed_at[gate] = drill_clock.now() }
+  }
+}
+
+fn listen_to_silent_sensors() {
+  for gate in Control.unreported_gates() {
+    opening = Gates.position(gate) else continue
+    Timeline.record(:heard_again(gate, opening))
+    accept_report(gate, opening)
   }
 }
 

@@ -1,4 +1,3 @@
-import ./barrier { Span }
 import ./drill { Drill, Fault }
 import ./drill_clock { DrillClock, Turns }
 import ./samples { drill_with, jam, silence, site_with }
@@ -17,7 +16,7 @@ data Run { spans: List<Span>, real: Measurements, seconds: Int }
 
 fn run(exercise: Drill) -> Run {
   with Gates, Instruments = Simulator(exercise) {
-    spans = close_gates(exercise.barrier, exercise.water).spans()
+    spans = close_gates(exercise.barrier, exercise.water).barrier.spans()
     Run { spans, real: Instruments.measurements(), seconds: drill_clock.now() }
   }
 }
@@ -54,13 +53,13 @@ test "a step that's longer than the allowed difference is cut short" {
 
 test "a barrier that's already closed gets no orders" {
   expect run(drill_with(site_with([0, 0]))).seconds == 0
-  expect Timeline.events.is_empty()
+  expect starts().is_empty()
 }
 
-// Returns the events that aren't part of an ordinary stage, each with its second.
+// Returns the events that are about a fault, each with its second.
 fn incidents() -> List<(Int, Event)> {
   Timeline.events.filter(((_, event)) => {
-    event is not :ordered(_, _, _, _) | :arrived(_, _) | :replanned(_) | :stage_ended(_, _)
+    event is :trying_backup(_, _) | :given_up(_, _, _) | :went_silent(_, _) | :heard_again(_, _)
   })
 }
 
