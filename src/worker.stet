@@ -30,6 +30,10 @@ type Watch { water: Water, closed_at: List<Size?>, open_to_water: List<Span>? = 
 
 // Runs stages until no gate can move. A silent sensor is waited for until the water arrives.
 pub fn close_gates(site: Site, water: Water) -> Outcome {
+  claim never uses Gates.start except [move_gate]
+  claim never uses Control.motor_stopped except [move_gate]
+  claim never uses Control.report except [move_gate, listen_to_silent_sensors]
+
   with Control = Barrier(site) {
     var stage = 0, plan: List<Cm> = List.filled(site.gates.size, 0)
     var watch = Watch { water, closed_at: List.filled(site.gates.size, none) }
@@ -96,6 +100,10 @@ fn Watch.note_closed_gates(edit self) {
 }
 
 fn listen_to_silent_sensors() {
+  claim before Control.report(gate, opening) {
+    last Gates.position(gate) returned some(heard) and heard == opening
+  }
+
   for gate in Control.unreported_gates() {
     opening = Gates.position(gate) else continue
     Timeline.record(:heard_again(gate, opening))
@@ -104,6 +112,15 @@ fn listen_to_silent_sensors() {
 }
 
 fn move_gate(gate: Size, patience_seconds: Int) {
+  // Power is only given back once the motor is off, and for the gate whose motor that was.
+  claim before Control.motor_stopped(stopped) { stopped == gate and Gates.stop(gate) called }
+  claim if succeeds { Gates.start.calls.size == 1 and Gates.stop(gate) called }
+
+  // A span is only narrowed to what this gate's sensor said last.
+  claim before Control.report(reported, opening) {
+    reported == gate and last Gates.position(gate) returned some(heard) and heard == opening
+  }
+
   order = wait_for_order(gate)
   state = Control.state(gate)
   started_at = drill_clock.now()
