@@ -5,17 +5,37 @@ import tasks
 
 const turn_changed = tasks.Notify.new()
 
-pub shared port DrillClock = Turns { now, task_count, begin, current, end_turn, next_second }
+pub shared port DrillClock = Turns {
+  now,
+  next_second_at,
+  task_count,
+  begin,
+  current,
+  end_turn,
+  next_second,
+}
+
+pub type Speed = Int where it >= 1
+
+// Plays a drill so that `speed` of its seconds pass in each real one.
+pub data Pace { speed: Speed, began_at: MonotonicTime }
 
 pub type Turns {
+  pace: Pace?,  // none to run as fast as possible
   second: Size = 0,
   due: Deque<Int> = Deque(),      // the task whose turn it is, and then the rest of this second's
   waiting: Deque<Int> = Deque(),  // the tasks that are waiting for the next second
 }
 
-pub fn Turns.new() -> Turns { Turns {} }
+pub fn Turns.new(pace: Pace? = none) -> Turns { Turns { pace } }
 
 fn Turns.now(self) -> Size { @second }
+
+// This counts from the drill's beginning, so that late wakings don't add up.
+fn Turns.next_second_at(self) -> MonotonicTime? {
+  pace = try @pace
+  pace.began_at + Duration.from_seconds(@second + 1) / pace.speed
+}
 
 fn Turns.task_count(self) -> Size { @due.size + @waiting.size }
 
@@ -75,9 +95,18 @@ pub fn sleep(seconds: Size) {
 
 fn hand_over() {
   if DrillClock.task_count() == 0 { return }
-  if DrillClock.current() is none { DrillClock.next_second() }
+  if DrillClock.current() is none {
+    if DrillClock.next_second_at() is some(due) { sleep_until(due) }
+    DrillClock.next_second()
+  }
+
   task = DrillClock.current() else panic("a task that hasn't ended is due in every second")
   turn_changed.derive(task).wake_all()
+}
+
+fn sleep_until(due: MonotonicTime) {
+  left = due - Clock.monotonic()
+  if left > 0s and tasks.sleep(left) is not :woke { panic("nothing cancels a drill") }
 }
 
 fn wait_for_turn(task: Int) {

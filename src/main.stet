@@ -1,4 +1,4 @@
-// barrier-drill [--verbose] FILE
+// barrier-drill [--verbose] [--speed N] FILE
 //
 // Runs the drill that a file describes. Exits with 0 if every gate closed in time, with 1 if not,
 // and with 2 if the drill can't be run.
@@ -6,7 +6,7 @@ import cli
 import io
 import system
 import ./drill { Drill }
-import ./drill_clock { DrillClock, Turns }
+import ./drill_clock { DrillClock, Pace, Speed, Turns }
 import ./gates { Gates }
 import ./report
 import ./simulator { Instruments, Simulator }
@@ -19,9 +19,12 @@ const program: Literal = "barrier-drill"
 data Options {
   file: cli.FileOrDash,  // the drill, as JSON, or - for standard input
   verbose: Bool,         // show every order and report
+  speed: Speed?,         // play the drill at N times real time, and not all at once
 }
 
-Options is cli.Cli { file as "FILE", verbose as "-v --verbose" }
+Options is cli.Cli {
+  file as "FILE", verbose as "-v --verbose", speed as "--speed N"
+}
 
 fn read_drill(file: cli.FileOrDash) -> Drill {
   source = io.reader_or_stdin(file.path()).read_all() catch e {
@@ -48,5 +51,6 @@ fn main() -> u8 {
     return io.report(2, "{program}: {system.unquoted_line(e.message)}")
   }
 
-  with DrillClock = Turns() { run(exercise, options.verbose) }
+  pace = options.speed.map(speed => Pace { speed, began_at: Clock.monotonic() })
+  with DrillClock = Turns(pace) { run(exercise, options.verbose) }
 }

@@ -1,5 +1,5 @@
 // These tests run the real main on a simulated machine.
-import server/scenarios { CommandResult, run_command }
+import server/scenarios { CommandResult, run_command, start_command, wait }
 import ./samples { two_gates, two_gates_with }
 
 fn with_tool(scene: fn()) {
@@ -20,6 +20,7 @@ test "a drill that can't be read or run exits with 2" with scenarios {
     expect run_command("-", input: two_gates.replace("East", "West"))
       == CommandResult { exit_code: 2, stderr: "barrier-drill: two gates are named West\n" }
     expect run_command("").exit_code == 2
+    expect run_command("drill.json --speed 0").exit_code == 2
   })
 }
 
@@ -103,5 +104,18 @@ test "a gate that closed without saying so isn't reported as closed" with scenar
     expect ending.stdout.contains("Stage 3 done:    0  10?\n")
     expect ending.stdout.contains("0 to 10 cm                      sensor silent, really at 0 cm\n")
     expect ending.stdout.ends_with("NOT CLOSED: 1 gate may still be open.\n")
+  })
+}
+
+test "--speed prints the same timeline, as it happens" with scenarios {
+  with_tool(() => {
+    process = start_command("drill.json --speed 2")
+    wait(10s)
+    expect process.stdout().ends_with("Openings, cm:   60  50\n")
+    wait(2s)
+    expect process.stdout().ends_with("Stage 1 done:   40  30\n")
+    expect process.wait_for_exit(20s) is none
+    expect process.wait_for_exit(2s) == 0
+    expect process.stdout() == run_command("drill.json").stdout
   })
 }
