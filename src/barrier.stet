@@ -47,6 +47,11 @@ pub type Finding = arrived | try_backup | given_up
 pub type Barrier { pub readonly site: Site, pub readonly gates: List<GateState>, load_kw: Int = 0 }
   claim @gates.size == @site.gates.size
 
+  // A gate that can be given an order, or that has been given up, is known to the centimeter.
+  claim every gate in @gates {
+    if gate.phase is :resting | :stuck { gate.span.low == gate.span.high }
+  }
+
   // Wherever each of two neighbors is in its span, they're close enough.
   claim every left in 0..@gates.size - 1 {
     @gates[left].span.high - @gates[left + 1].span.low <= @site.allowed_cm(left)
@@ -123,7 +128,8 @@ pub fn Barrier.start(edit self, gate: Size) -> Start {
   claim @changed_only(gate, old self)
   claim if result is not :ordered(_) { self == old self }
 
-  // A gate is only kept waiting if its motor would be one too many.
+  // A gate that may move is only kept waiting if its motor would be one too many.
+  claim (result is :nowhere_to_go) == ((old self).next_target(gate) is none)
   claim if result is :no_power { @load_kw + @gates[gate].drive.start_kw > @site.available_kw }
 
   // An order is a short movement down from a reported position, and from then on the gate is taken
@@ -131,6 +137,7 @@ pub fn Barrier.start(edit self, gate: Size) -> Start {
   claim if result is :ordered(order) {
     order.gate == gate
       and order.role == @gates[gate].role
+      and order.role == (old @gates[gate]).role
       and (old @gates[gate]).phase is :resting
       and order.from == (old @gates[gate]).span.high
       and 0 < order.from - order.to <= @site.step_cm
