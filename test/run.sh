@@ -23,3 +23,34 @@ expect_text err 'no such file or folder'
 
 expect_exit 0 "$PROGRAM" --help
 expect_text out usage
+
+# Writes a drill in which all the gates are alike, and the first one's main drive jams at once.
+# Its arguments are the number of gates, the opening, the speed, the step and the available power.
+write_drill() {
+  drive="{\"cm_per_minute\": $3, \"start_kw\": 150, \"start_seconds\": 3, \"run_kw\": 55}"
+  gates=$(seq "$1" | sed "s/.*/{\"name\": \"G&\", \"opening_cm\": $2, \"main\": $drive, \"backup\": $drive}/" | paste -sd,)
+  cat > drill.json <<END
+{"water": {"level_cm": 300, "arrives_at_second": 86400},
+ "barrier": {"available_kw": $5, "max_difference_cm": $4, "step_cm": $4, "gates": [$gates]},
+ "faults": [{"type": "jam", "gate": "G1", "drive": "main", "at_cm": $2}]}
+END
+}
+
+# Played in real time, a drill has the same timeline.
+write_drill 6 400 120 50 320
+expect_exit 0 "$PROGRAM" --verbose drill.json
+expect_text out 'G1 sticks at 400 cm. Its backup drive will be tried.'
+mv out at_once
+expect_exit 0 "$PROGRAM" --verbose --speed 1000 drill.json
+diff at_once out
+
+# Far more gates than any real barrier has.
+write_drill 1000 1000 120 50 10000
+expect_exit 0 "$PROGRAM" drill.json
+expect_text out 'Peak load: 10000 of 10000 kW.'
+[ "$(grep -c 'closed at' out)" = 1000 ]
+
+# The largest numbers that a drill file may have.
+write_drill 3 1000000000 1000000000 1000000000 1000000000
+expect_exit 0 "$PROGRAM" drill.json
+expect_text out '1000000000 of 1000000000 cm'
