@@ -17,3 +17,24 @@
 4. A gate that sticks is tried on its backup drive before it's given up.
 5. When a gate is given up, the others still close as far as rule 1 lets them.
 6. The report never shows a gate as more closed than it is.
+
+## Other rules
+- All the gates share one sill, so their difference in height is their difference in opening. They're
+  never raised.
+- A sensor may be silent, but doesn't lie. A drive halts its gate at the end of the order, and obeys
+  a stop, even while the sensor is silent.
+- A stage ends when all its motors are off, so the slowest movement sets its length. The longest
+  movements are offered power first, and a smaller motor may start ahead of one that doesn't fit.
+- A gate that falls short of its order has stuck. Its backup drive is tried from the next stage, and
+  is then kept for the rest of the drill. A gate that's given up isn't tried again.
+- A silent gate is listened for every second. If nothing else can move, the drill waits for it until
+  the water arrives, and no longer.
+- A gate counts as closed only when it has reported 0 cm. Doing so in the very second that the water
+  arrives is in time.
+- If a gate is moving when the water arrives, its opening then is given as its whole movement.
+- A drill is refused if two gates share a name, neighbors begin too far apart, a drive could never get
+  the power to start or runs on more than it starts with, a fault names a gate or a drive that isn't
+  there, or a field is unknown.
+- No number may be above 1,000,000,000, so that the arithmetic can't overflow.
+- Time passes in whole seconds, and a drill gives the same output on every run and at any `--speed`.
+  Each second is simulated, so 1,000 gates over a whole day take a few real seconds.
