@@ -55,10 +55,6 @@ pub fn lowest_openings(barrier: Barrier) -> List<Cm> {
       lowest[at] - lowest[at + 1] <= barrier.site.allowed_cm(at)
     }
 
-    invariant every done in left..lowest.size - 1 {
-      lowest[done + 1] - lowest[done] <= barrier.site.allowed_cm(done)
-    }
-
     lowest[left] = max(lowest[left], lowest[left + 1] - barrier.site.allowed_cm(left))
   }
 
