@@ -1,6 +1,6 @@
 // Decides which gates move in each stage, and how far they can go in the end. Nothing here can make
 // an unsafe order, since the barrier module chooses each target as the motor starts.
-import ./barrier { Barrier }
+import ./barrier { Barrier, GateState }
 import ./site { Cm }
 
 // Returns the gates that can move now, in the order in which they get power. The longest movements
@@ -28,7 +28,11 @@ fn seconds_needed(barrier: Barrier, gate: Size) -> Int {
 pub fn lowest_openings(barrier: Barrier) -> List<Cm> {
   claim result.size == barrier.gates.size
   claim every gate, state in barrier.gates {
-    if state.is_held() { result[gate] == state.span.high } else { result[gate] <= state.span.high }
+    if is_stuck_or_silent(state) {
+      result[gate] == state.span.high
+    } else {
+      result[gate] <= state.span.high
+    }
   }
 
   claim every left in 0..result.size - 1 {
@@ -37,7 +41,9 @@ pub fn lowest_openings(barrier: Barrier) -> List<Cm> {
 
   // No gate is left open unless it's held, or one centimeter more would be too far from a neighbor.
   claim every gate, lowest in result {
-    lowest == 0 or barrier.gates[gate].is_held() or hangs_from_neighbor(barrier, result, gate)
+    lowest == 0
+      or is_stuck_or_silent(barrier.gates[gate])
+      or hangs_from_neighbor(barrier, result, gate)
   }
 
   var lowest: List<Cm> =
@@ -60,6 +66,8 @@ pub fn lowest_openings(barrier: Barrier) -> List<Cm> {
 
   lowest
 }
+
+spec fn is_stuck_or_silent(state: GateState) -> Bool { state.phase is :stuck | :unreported }
 
 spec fn hangs_from_neighbor(barrier: Barrier, openings: [Cm], gate: Size) -> Bool {
   (gate > 0 and openings[gate] == openings[gate - 1] - barrier.site.allowed_cm(gate - 1))
