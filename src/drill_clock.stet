@@ -90,6 +90,8 @@ pub fn tick() {
 }
 
 pub fn sleep(seconds: Size) {
+  claim if succeeds { tick.calls.size == seconds }
+
   for _ in 0..seconds { tick() }
 }
 

@@ -28,6 +28,24 @@ test "tasks wait at the same time, and take turns in order however they're sched
   expect now() == 6
 }
 
+type Nap = Int where 0 <= it <= 100
+type Naps = List<Nap> where it.size <= 4
+type Sleepers = List<Naps> where it.size <= 5
+
+test "a sleep lasts exactly its seconds, whatever the other tasks do" (sleepers: Sleepers) {
+  together(
+    sleepers.size,
+    task => for nap in sleepers[task] {
+      began = now()
+      sleep(nap)
+      expect now() == began + nap
+    },
+    () => {},
+  )
+
+  expect now() == (sleepers.map(naps => naps.sum()).max() else 0)
+}
+
 test "the supervisor sees in the same second that the others have ended" {
   together(
     2,

@@ -31,6 +31,7 @@ type Watch { water: Water, closed_at: List<Size?>, open_to_water: List<Span>? = 
 // Runs stages until no gate can move. A silent sensor is waited for until the water arrives.
 pub fn close_gates(site: Site, water: Water) -> Outcome {
   claim never uses Gates.start except [move_gate]
+  claim never uses Control.motor_running except [move_gate]
   claim never uses Control.motor_stopped except [move_gate]
   claim never uses Control.report except [move_gate, listen_to_silent_sensors]
 
@@ -112,8 +113,20 @@ fn listen_to_silent_sensors() {
 }
 
 fn move_gate(gate: Size, patience_seconds: Int) {
+  // Starting power is held from when the motor starts until its drive's whole start time has
+  // passed.
+  claim before Control.motor_running(running) {
+    running == gate
+      and Gates.start returned _
+      and last Control.state(gate) returned known
+      and after Gates.start(_) returned _ {
+        drill_clock.sleep(known.drive.start_seconds) returned _
+      }
+  }
+
   // Power is only given back once the motor is off, and for the gate whose motor that was.
   claim before Control.motor_stopped(stopped) { stopped == gate and Gates.stop(gate) called }
+  claim before Gates.stop(stopped) { stopped == gate and Gates.start returned _ }
   claim if succeeds { Gates.start.calls.size == 1 and Gates.stop(gate) called }
 
   // A span is only narrowed to what this gate's sensor said last.

@@ -2,6 +2,7 @@ import ./drill { Drill, Fault }
 import ./drill_clock { DrillClock, Turns }
 import ./samples { drill_with, jam, silence, site_with }
 import ./simulator { Instruments, Measurements, Simulator }
+import ./site { Drive }
 import ./timeline { Event }
 
 shared type Recorder { events: List<(Int, Event)> = [] }
@@ -42,6 +43,23 @@ test "short of power, the gates' tasks take turns, however they're scheduled" {
   expect starts() == [(0, 0), (2, 1), (22, 2)]
   expect outcome.real
     == Measurements { openings_cm: [0, 0, 0], widest_differences_cm: [2, 20], peak_kw: 70 }
+}
+
+test "starting power is held for all of a long start" {
+  start_seconds = each(1, 41, 1000)
+  var site = site_with([20, 20], available_kw: 70)
+  for edit gate in site.gates { gate.main.start_seconds = start_seconds }
+  expect run(drill_with(site)).real.peak_kw == 70
+  expect starts() == [(0, 0), (start_seconds, 1)]
+}
+
+// The main drives are both stopped by second 10.
+test "a backup drive's starting power is held for its own start time" {
+  var site = site_with([20, 20], available_kw: 70)
+  for edit gate in site.gates { gate.backup = Drive { ..gate.main, start_seconds: 90 } }
+  outcome = run(drill_with(site, [jam("G1", :main, 20), jam("G2", :main, 20)]))
+  expect starts() == [(0, 0), (2, 1), (10, 0), (100, 1)]
+  expect outcome.real.peak_kw == 70
 }
 
 test "a step that's longer than the allowed difference is cut short" {
