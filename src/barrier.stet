@@ -71,6 +71,7 @@ pub type Barrier { pub readonly site: Site, pub readonly gates: List<GateState>,
 pub fn Barrier.new(site: Site) -> Barrier {
   require site.first_uneven_pair() is none
   claim result.site == site
+  claim every gate in result.gates { gate.phase is :resting and gate.role is :main }
   claim every at, gate in site.gates {
     result.gates[at].span == Span { low: gate.opening_cm, high: gate.opening_cm }
   }

@@ -24,12 +24,23 @@ Drill is Json
 pub data Invalid { message: Text }
 
 pub fn parse(source: [u8]) -> Drill {
+  // A drill begins safe, and has no motor that would wait for power forever.
+  claim if succeeds { result.barrier.first_uneven_pair() is none }
+  claim if succeeds { can_start_every_drive(result.barrier) }
+
   drill = json.decode_strict<Drill>(source) catch e { fail Invalid { message: "{e}" } }
   check_names(drill.barrier)
   check_power(drill.barrier)
   check_differences(drill.barrier)
   for fault in drill.faults { check_fault(drill.barrier, fault) }
   drill
+}
+
+spec fn can_start_every_drive(barrier: Site) -> Bool {
+  every gate in barrier.gates {
+    gate.main.start_kw <= barrier.available_kw
+      and (gate.backup?.start_kw else 0) <= barrier.available_kw
+  }
 }
 
 fn check_names(barrier: Site) {

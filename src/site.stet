@@ -18,6 +18,10 @@ pub data Drive {
 
 // Returns how long this drive takes to start and then move its gate that far.
 pub fn Drive.seconds_to_travel(self, distance: Cm) -> Int {
+  // That's enough for a sound drive, and a second less isn't.
+  claim (result - @start_seconds) * @cm_per_minute >= distance * 60
+  claim (result - @start_seconds - 1) * @cm_per_minute < distance * 60
+
   @start_seconds + (distance * 60).ceil_div(@cm_per_minute)
 }
 

@@ -113,6 +113,11 @@ fn listen_to_silent_sensors() {
 }
 
 fn move_gate(gate: Size, patience_seconds: Int) {
+  // The order comes from the barrier that all the tasks share, and not from a copy of it.
+  claim before Gates.start(sent) {
+    any Control.start(asked) returned :ordered(granted) { asked == gate and sent == granted }
+  }
+
   // Starting power is held from when the motor starts until its drive's whole start time has
   // passed.
   claim before Control.motor_running(running) {
@@ -129,7 +134,11 @@ fn move_gate(gate: Size, patience_seconds: Int) {
   claim before Gates.stop(stopped) { stopped == gate and Gates.start returned _ }
   claim if succeeds { Gates.start.calls.size == 1 and Gates.stop(gate) called }
 
-  // A span is only narrowed to what this gate's sensor said last.
+  // A span is only narrowed to what this gate's sensor said last, once its motor was off.
+  claim before Control.report(_, _) {
+    Gates.stop returned _ and after Gates.stop(_) returned _ { Gates.position(gate) returned _ }
+  }
+
   claim before Control.report(reported, opening) {
     reported == gate and last Gates.position(gate) returned some(heard) and heard == opening
   }
