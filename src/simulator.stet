@@ -74,6 +74,18 @@ fn Simulator.catch_up(edit self) {
 
 // Returns the opening at which this drive jams, or 0 if it can close its gate.
 fn Simulator.lowest_reach(self, gate: Size, role: Role) -> Cm {
+  require gate < @site.gates.size
+
+  // It passes none of its jams, in whatever order they're listed, and nothing else stops it.
+  spec name = @site.gates[gate].name
+  claim every fault in @faults {
+    if fault is :jam(jam) and jam.gate == name and jam.drive == role { jam.at_cm <= result }
+  }
+
+  claim result == 0 or any fault in @faults {
+    fault is :jam(jam) and jam.gate == name and jam.drive == role and jam.at_cm == result
+  }
+
   var lowest: Cm = 0
   for fault in @faults {
     if fault is :jam(jam) and jam.gate == @site.gates[gate].name and jam.drive == role {

@@ -1,6 +1,6 @@
 import ./barrier { Barrier }
 import ./drill_clock { DrillClock, Turns }
-import ./samples { drill_with, site_with }
+import ./samples { drill_with, jam, silence, site_with }
 
 // Runs a test as the only task on the drill's clock.
 fn on_the_clock(scene: fn()) {
@@ -56,4 +56,42 @@ test "a motor draws its starting power until it's up to speed" {
   })
 
   expect Instruments.measurements().peak_kw == 100
+}
+
+test "a drive stops at the highest of its own jams, wherever that's listed" {
+  var faults: List<Fault> = [
+    jam("G1", :main, 85),
+    jam("G1", :backup, 99),
+    jam("G2", :main, 98),
+    jam("G1", :main, 82),
+  ]
+  faults.insert(each(0..5), jam("G1", :main, 90))
+  with Gates, Instruments = Simulator(drill_with(site_with([100, 100]), faults)) {
+    on_the_clock(() => {
+      send(0)
+      drill_clock.sleep(60)
+      expect Gates.position(0) == 90
+    })
+  }
+}
+
+test "a sensor is silent during each of its own silences, which may overlap or touch" {
+  faults: List<Fault> = [
+    silence("G1", 12),
+    silence("G1", 2, 6),
+    silence("G2", 0),
+    silence("G1", 3, 4),
+    silence("G1", 9, 10),
+    silence("G1", 8, 9),
+    silence("G1", 13, 14),
+  ]
+
+  with Gates, Instruments = Simulator(drill_with(site_with([100, 100]), faults)) {
+    on_the_clock(
+      () => for second in 0..20 {
+        expect (Gates.position(0) is not none) == [0, 1, 6, 7, 10, 11].has(second)
+        drill_clock.tick()
+      }
+    )
+  }
 }
