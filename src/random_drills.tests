@@ -1,139 +1,41 @@
 // Whole drills on generated barriers with generated faults, judged by the simulator's measurements.
-import ./barrier { Span }
-import ./drill { Drill, Fault }
-import ./drill_clock { DrillClock, Turns }
-import ./gates { Gates }
-import ./samples { drill_with, jam, silence }
-import ./simulator { Instruments, Simulator }
-import ./site { Drive, Gate, Site }
-import ./timeline { Event, Timeline }
-import ./worker
+import ./barrier { Phase, Span }
+import ./site { Cm }
+import ./sketches { DrillSketch, Trial }
 
-type Few = Int where 1 <= it <= 40
-type UpTo100 = Int where 0 <= it <= 100
-
-data DriveSketch { speed: Few, start_seconds: Few, run_kw: Few, extra_kw: Few, jams_at: Few? }
-
-data GateSketch {
-  rise: Int,  // decides how its opening differs from the last gate's
-  allowed_cm: Few,
-  main: DriveSketch,
-  backup: DriveSketch?,
-  silent_from: UpTo100?,
-  silent_for: Few,
+fn covers(spans: [Span], openings: [Cm]) -> Bool {
+  spans.size == openings.size
+    and every gate, span in spans { span.low <= openings[gate] <= span.high }
 }
 
-type Sketches = List<GateSketch> where 1 <= it.size <= 6
-
-data DrillSketch { gates: Sketches, step_cm: Few, spare_kw: UpTo100, patience_seconds: UpTo100 }
-
-fn DriveSketch.drive(self) -> Drive {
-  Drive {
-    cm_per_minute: @speed * 7,
-    start_kw: @run_kw + @extra_kw - 1,
-    start_seconds: @start_seconds,
-    run_kw: @run_kw,
-  }
-}
-
-// Any barrier that a drill file could describe, on a small scale. Its power may be only just enough
-// to start the largest motor.
-fn DrillSketch.site(self) -> Site {
-  var gates = List<Gate>(), opening = 50, largest_kw = 1
-  for at, sketch in @gates {
-    backup = sketch.backup?.drive()
-    gates.push(Gate {
-      name: "G{at}",
-      opening_cm: opening,
-      main: sketch.main.drive(),
-      backup,
-      max_difference_to_next_cm: sketch.allowed_cm,
-    })
-
-    opening = max(0, opening + sketch.rise % (sketch.allowed_cm + 1))
-    largest_kw = max(largest_kw, max(sketch.main.drive().start_kw, backup?.start_kw else 0))
+// Runs a drill, and checks the rules that hold whatever goes wrong.
+fn run_safely(sketch: DrillSketch) -> Trial {
+  trial = sketch.run()
+  expect trial.real.peak_kw <= sketch.drill().barrier.available_kw
+  for left, widest in trial.real.widest_differences_cm { expect widest <= sketch.allowed_cm(left) }
+  for entry in trial.entries {
+    if entry.event is :stage_ended(_, spans) { expect covers(spans, entry.real_cm) }
   }
 
-  Site {
-    available_kw: largest_kw + @spare_kw,
-    max_difference_cm: 1,
-    step_cm: @step_cm,
-    patience_seconds: @patience_seconds,
-    gates,
-  }
-}
-
-fn DrillSketch.faults(self, sensors_return: Bool) -> List<Fault> {
-  var faults = List<Fault>()
-  for at, sketch in @gates {
-    if sketch.main.jams_at is some(cm) { faults.push(jam("G{at}", :main, cm * 2)) }
-    if sketch.backup?.jams_at is some(cm) { faults.push(jam("G{at}", :backup, cm * 2)) }
-    if sketch.silent_from is some(from) {
-      until: Int? = if sensors_return { from + sketch.silent_for * 5 } else { none }
-      faults.push(silence("G{at}", from, until))
-    }
+  expect covers(trial.outcome.barrier.spans(), trial.real.openings_cm)
+  expect covers(trial.outcome.open_to_water, trial.open_to_water(sketch.water_second))
+  for gate, closed_at in trial.outcome.closed_at {
+    if closed_at is not none { expect trial.real.openings_cm[gate] == 0 }
   }
 
-  faults
-}
-
-port Audit {
-  real_when_water_came() -> List<Int>?
-}
-
-// Checks the timeline against the simulator as it's written.
-shared type Auditor { at_water: List<Int>? = none }
-
-Auditor is Timeline {
-  fn record(edit self, take event: Event) {
-    if event is :stage_ended(_, spans) { expect covers(spans, real_openings()) }
-    if event is :water_arrived { @at_water = real_openings() }
-  }
-}
-
-Auditor is Audit {
-  fn real_when_water_came(self) -> List<Int>? { @at_water }
-}
-
-fn real_openings() -> List<Int> { Instruments.measurements().openings_cm.map(cm => Int(cm)) }
-
-fn covers(spans: [Span], openings: [Int]) -> Bool {
-  every gate, span in spans { span.low <= openings[gate] <= span.high }
-}
-
-// Runs a drill, checks the rules that hold whatever goes wrong, and returns the real openings.
-fn run_safely(exercise: Drill) -> List<Int> {
-  with Gates, Instruments = Simulator(exercise) {
-    with Timeline, Audit = Auditor {} {
-      outcome = worker.close_gates(exercise.barrier, exercise.water)
-      real = Instruments.measurements()
-      expect real.peak_kw <= exercise.barrier.available_kw
-      for left, widest in real.widest_differences_cm {
-        expect exercise.barrier.gates[left].max_difference_to_next_cm is some(allowed)
-          and widest <= allowed
-      }
-
-      expect covers(outcome.barrier.spans(), real_openings())
-      expect covers(outcome.open_to_water, Audit.real_when_water_came() else real_openings())
-      for gate, closed_at in outcome.closed_at {
-        if closed_at is not none { expect real.openings_cm[gate] == 0 }
-      }
-
-      real_openings()
-    }
-  }
+  trial
 }
 
 // The slow and obvious way to close a barrier: lower any gate by 1 cm while that's possible.
-fn best_openings(sketch: DrillSketch) -> List<Int> {
-  var openings = sketch.site().gates.map(gate => Int(gate.opening_cm)), has_moved = true
+fn best_openings(sketch: DrillSketch) -> List<Cm> {
+  var openings = sketch.drill().barrier.gates.map(gate => gate.opening_cm), has_moved = true
   while has_moved {
     has_moved = false
     for at, gate in sketch.gates {
       lower = openings[at] - 1
       has_drive = gate.main.reaches(lower) or (gate.backup?.reaches(lower) else false)
-      fits_left = at == 0 or openings[at - 1] - lower <= sketch.gates[at - 1].allowed_cm
-      fits_right = at == openings.size - 1 or openings[at + 1] - lower <= gate.allowed_cm
+      fits_left = at == 0 or openings[at - 1] - lower <= sketch.allowed_cm(at - 1)
+      fits_right = at == openings.size - 1 or openings[at + 1] - lower <= sketch.allowed_cm(at)
       if has_drive and fits_left and fits_right {
         openings[at] = lower
         has_moved = true
@@ -144,21 +46,38 @@ fn best_openings(sketch: DrillSketch) -> List<Int> {
   openings
 }
 
-fn DriveSketch.reaches(self, opening: Int) -> Bool { opening >= (@jams_at else 0) * 2 }
-
-with DrillClock = Turns()
-
-test "whatever goes wrong, the gates stay close, the load stays low and the report is true" (
+test "whatever goes wrong, the gates stay close, the load stays low and the outcome is true" (
   sketch: DrillSketch,
-  sensors_return: Bool,
-  water_second: Few,
 ) {
-  _ = run_safely(drill_with(sketch.site(), sketch.faults(sensors_return), water_second * 10))
+  _ = run_safely(sketch)
+}
+
+test "the same holds when faults meet" { _ = run_safely(sketches.busy(each(0..300))) }
+
+test "the busy drills reach the cases that they're there for" {
+  trials = List.filled_by(60, seed => sketches.busy(seed).run())
+  expect trials.any(trial => trial.ends_with(:stuck) and trial.ends_with(:unreported))
+  expect trials.any(trial => {
+    trial.ends_with(:unreported) and trial.entries.any(entry => entry.event is :heard_again(_, _))
+  })
+
+  expect trials.any(trial => {
+    trial.real.openings_cm.max() == 0
+      and trial.outcome.barrier.gates.any(gate => gate.role is :backup)
+  })
+}
+
+fn Trial.ends_with(self, phase: Phase) -> Bool {
+  @outcome.barrier.gates.any(gate => gate.phase == phase)
 }
 
 test "if every sensor comes back in time, each gate closes as far as it possibly could" (
-  sketch: DrillSketch,
+  drawn: DrillSketch,
 ) {
-  exercise = drill_with(sketch.site(), sketch.faults(sensors_return: true), arrives_at_second: 300)
-  expect run_safely(exercise) == best_openings(sketch)
+  var sketch = DrillSketch { ..drawn, water_second: 300 }
+  for edit gate in sketch.gates {
+    for edit quiet in gate.silences { quiet.seconds = quiet.seconds else 200 }
+  }
+
+  expect run_safely(sketch).real.openings_cm == best_openings(sketch)
 }
