@@ -1,7 +1,7 @@
 // Whole drills on generated barriers with generated faults, judged by the simulator's measurements.
 import ./barrier { Phase, Span }
-import ./site { Cm }
-import ./sketches { DrillSketch, Trial }
+import ./site { Cm, Role }
+import ./sketches { DrillSketch, Entry, Trial }
 
 fn covers(spans: [Span], openings: [Cm]) -> Bool {
   spans.size == openings.size
@@ -23,20 +23,20 @@ fn run_safely(sketch: DrillSketch) -> Trial {
     if closed_at is not none { expect trial.real.openings_cm[gate] == 0 }
   }
 
+  check_timeline_and_ending(sketch, trial)
   trial
 }
 
 // The slow and obvious way to close a barrier: lower any gate by 1 cm while that's possible.
-fn best_openings(sketch: DrillSketch) -> List<Cm> {
+fn lowered(sketch: DrillSketch, can_reach: fn(Size, Int) -> Bool) -> List<Cm> {
   var openings = sketch.drill().barrier.gates.map(gate => gate.opening_cm), has_moved = true
   while has_moved {
     has_moved = false
-    for at, gate in sketch.gates {
+    for at in 0..openings.size {
       lower = openings[at] - 1
-      has_drive = gate.main.reaches(lower) or (gate.backup?.reaches(lower) else false)
       fits_left = at == 0 or openings[at - 1] - lower <= sketch.allowed_cm(at - 1)
       fits_right = at == openings.size - 1 or openings[at + 1] - lower <= sketch.allowed_cm(at)
-      if has_drive and fits_left and fits_right {
+      if lower >= 0 and can_reach(at, lower) and fits_left and fits_right {
         openings[at] = lower
         has_moved = true
       }
@@ -46,7 +46,126 @@ fn best_openings(sketch: DrillSketch) -> List<Cm> {
   openings
 }
 
-test "whatever goes wrong, the gates stay close, the load stays low and the outcome is true" (
+// What an onlooker can tell about a gate from the timeline and the real openings.
+data Observed { span: Span, role: Role = :main, is_silent: Bool = false, is_given_up: Bool = false }
+
+// Follows a drill's timeline, and checks each event against the rules and the real faults.
+type Onlooker { sketch: DrillSketch, gates: List<Observed>, plan: List<Cm> }
+
+fn Onlooker.new(sketch: DrillSketch) -> Onlooker {
+  row = sketch.drill().barrier.gates
+  gates = row.map(gate => Observed { span: Span { low: gate.opening_cm, high: gate.opening_cm } })
+  Onlooker { sketch, gates, plan: List.filled(row.size, 0) }
+}
+
+fn Onlooker.see(edit self, entry: Entry) {
+  match entry.event {
+    :ordered(gate, role, from, to) => {
+      expect not @gates[gate].is_silent and not @gates[gate].is_given_up
+      expect role == @gates[gate].role and from == entry.real_cm[gate]
+      expect 0 < from - to <= @sketch.step_cm
+      @gates[gate].span = Span { low: to, high: from }
+
+      // It has to be safe even if both neighbors stop dead.
+      if gate > 0 {
+        expect @gates[gate - 1].span.high - to <= @sketch.allowed_cm(gate - 1)
+      }
+
+      if @gates.get(gate + 1) is some(right) {
+        expect right.span.high - to <= @sketch.allowed_cm(gate)
+      }
+    }
+    :arrived(gate, opening) => {
+      expect opening == entry.real_cm[gate] and opening == @gates[gate].span.low
+      @gates[gate].span.high = opening
+    }
+    :trying_backup(gate, opening) => {
+      expect opening == entry.real_cm[gate] and @gates[gate].role is :main
+      @see_jam(gate, opening)
+      @gates[gate].role = :backup
+    }
+    :given_up(gate, role, opening) => {
+      expect opening == entry.real_cm[gate] and role == @gates[gate].role
+      expect role is :backup or @sketch.gates[gate].backup is none
+      @see_jam(gate, opening)
+      @gates[gate].is_given_up = true
+    }
+    :went_silent(gate, span) => {
+      expect span == @gates[gate].span and @sketch.gates[gate].is_silent_at(entry.second)
+      @gates[gate].is_silent = true
+    }
+    :heard_again(gate, opening) => {
+      expect opening == entry.real_cm[gate] and not @sketch.gates[gate].is_silent_at(entry.second)
+      @gates[gate].is_silent = false
+    }
+    :began(spans) | :stage_ended(_, spans) => expect spans == @spans()
+    :replanned(plan) => {
+      expect plan == @best_plan() and plan != @plan
+      @plan = plan
+    }
+    :forecast(_) | :water_arrived => {}
+  }
+
+  expect covers(@spans(), entry.real_cm)
+}
+
+// Only a drive that has really jammed is blamed.
+fn Onlooker.see_jam(edit self, gate: Size, opening: Cm) {
+  built = @sketch.gates[gate]
+  drive = if @gates[gate].role is :main { some(built.main) } else { built.backup }
+  expect opening > @gates[gate].span.low and drive?.reaches(opening - 1) == false
+  @gates[gate].span = Span { low: opening, high: opening }
+}
+
+// No sensor came back unheard during these seconds, in which there was no event.
+fn Onlooker.wait(self, from: Int, until: Int) {
+  for at, gate in @gates {
+    if gate.is_silent {
+      expect every second in from..until { @sketch.gates[at].is_silent_at(second) }
+    }
+  }
+}
+
+fn Onlooker.spans(self) -> List<Span> { @gates.map(gate => gate.span) }
+
+// A plan can't know about the jams that haven't been met yet.
+fn Onlooker.best_plan(self) -> List<Cm> {
+  lowered(@sketch, (at, opening) => {
+    gate = @gates[at]
+    opening >= gate.span.high or not (gate.is_silent or gate.is_given_up)
+  })
+}
+
+// Each gate goes as far as its real drives can take it, but a silent one counts as not having
+// moved.
+fn Onlooker.best_ending(self) -> List<Cm> {
+  lowered(@sketch, (at, opening) => {
+    gate = @gates[at]
+    @sketch.gates[at].reaches(opening) and (opening >= gate.span.high or not gate.is_silent)
+  })
+}
+
+fn check_timeline_and_ending(sketch: DrillSketch, trial: Trial) {
+  var onlooker = Onlooker(sketch), second = 0
+  for at, entry in trial.entries {
+    onlooker.wait(second, entry.second)
+    onlooker.see(entry)
+    second = entry.second
+    if entry.event is :stage_ended(_, _) and onlooker.plan != onlooker.best_plan() {
+      expect trial.entries.get(at + 1)?.event is some(:replanned(_))
+    }
+  }
+
+  onlooker.wait(second, max(trial.ended_at, sketch.water_second) + 1)
+  expect trial.outcome.barrier.spans() == onlooker.spans()
+  expect onlooker.plan == onlooker.best_ending()
+  for at, gate in onlooker.gates {
+    expect onlooker.plan[at]
+      == if gate.is_silent { gate.span.high } else { trial.real.openings_cm[at] }
+  }
+}
+
+test "whatever goes wrong, a drill keeps every rule, and ends where its last plan says" (
   sketch: DrillSketch,
 ) {
   _ = run_safely(sketch)
@@ -79,5 +198,6 @@ test "if every sensor comes back in time, each gate closes as far as it possibly
     for edit quiet in gate.silences { quiet.seconds = quiet.seconds else 200 }
   }
 
-  expect run_safely(sketch).real.openings_cm == best_openings(sketch)
+  expect run_safely(sketch).real.openings_cm
+    == lowered(sketch, (at, opening) => sketch.gates[at].reaches(opening))
 }

@@ -98,8 +98,10 @@ pub fn DrillSketch.allowed_cm(self, left: Size) -> Int {
   @gates[left].allowed_cm else @max_difference_cm
 }
 
-pub fn DriveSketch.reaches(self, opening: Int) -> Bool {
-  opening >= 0 and @jams_at.all(jam_cm => jam_cm <= opening)
+pub fn DriveSketch.reaches(self, opening: Int) -> Bool { @jams_at.all(jam_cm => jam_cm <= opening) }
+
+pub fn GateSketch.reaches(self, opening: Int) -> Bool {
+  @main.reaches(opening) or (@backup?.reaches(opening) else false)
 }
 
 pub fn GateSketch.is_silent_at(self, second: Int) -> Bool {
