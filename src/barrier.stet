@@ -88,6 +88,9 @@ pub fn Barrier.state(self, gate: Size) -> GateState { @gates[gate] }
 
 pub fn Barrier.spans(self) -> List<Span> { @gates.map(gate => gate.span) }
 
+// Returns whether every motor is off.
+pub fn Barrier.is_still(self) -> Bool { @gates.all(gate => gate.phase is not :starting | :running) }
+
 pub fn Barrier.unreported_gates(self) -> List<Size> {
   var found = List<Size>()
   for gate, state in @gates {

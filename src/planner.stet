@@ -10,6 +10,10 @@ pub fn next_stage(barrier: Barrier) -> List<Size> {
     if barrier.next_target(gate) is not none { result.has(gate) }
   }
 
+  claim every gate in result {
+    gate < barrier.gates.size and barrier.next_target(gate) is not none
+  }
+
   var movers = List<Size>()
   for gate in 0..barrier.gates.size {
     if barrier.next_target(gate) is not none { movers.push(gate) }
@@ -74,3 +78,68 @@ spec fn hangs_from_neighbor(barrier: Barrier, openings: [Cm], gate: Size) -> Boo
     or (gate + 1 < openings.size
       and openings[gate] == openings[gate + 1] - barrier.site.allowed_cm(gate))
 }
+
+// The orders don't use the plan, but they never take a gate below it.
+pub proof fn no_order_passes_the_plan(barrier: Barrier, gate: Size) {
+  require gate < barrier.gates.size
+  claim if barrier.next_target(gate) is some(target) { target >= lowest_openings(barrier)[gate] }
+}
+
+// Nor do they run out before every gate has reached it.
+pub proof fn orders_end_at_the_plan(barrier: Barrier) {
+  claim if is_settled(barrier) { lowest_openings(barrier) == widest_openings(barrier) }
+
+  if not is_settled(barrier) { return }
+  prove every gate, state in barrier.gates {
+    lowest_openings(barrier)[gate] >= state.span.high
+  } by {
+    no_safe_ending_is_lower(barrier, lowest_openings(barrier), gate)
+  }
+}
+
+// With no gate stuck or silent, they only run out when the barrier is closed.
+pub proof fn sound_gates_all_close(barrier: Barrier) {
+  require every state in barrier.gates { not is_stuck_or_silent(state) }
+  claim if is_settled(barrier) {
+    every state in barrier.gates { state.span.high == 0 }
+  }
+
+  if is_settled(barrier) {
+    prove every gate, state in barrier.gates { state.span.high == 0 } by {
+      no_safe_ending_is_lower(barrier, List.filled(barrier.gates.size, 0), gate)
+    }
+  }
+}
+
+// The harm is a gate that's left more open than it had to be. Once the orders run out, any openings
+// that keep neighbors close, and leave stuck and silent gates alone, are at least as wide.
+pub proof fn no_safe_ending_is_lower(barrier: Barrier, openings: [Cm], gate: Size) {
+  require is_settled(barrier), gate < barrier.gates.size, openings.size == barrier.gates.size
+  require every left in 0..openings.size - 1 {
+    (openings[left] - openings[left + 1]).abs() <= barrier.site.allowed_cm(left)
+  }
+
+  require every at, state in barrier.gates {
+    if is_stuck_or_silent(state) { openings[at] >= state.span.high }
+  }
+
+  claim openings[gate] >= barrier.gates[gate].span.high
+  decreases 1_000_000_000 - barrier.gates[gate].span.high
+
+  // An open gate hangs from a higher neighbor, and so on up to one that's stuck or silent.
+  high = barrier.gates[gate].span.high
+  if gate > 0 and barrier.gates[gate - 1].span.high > high {
+    no_safe_ending_is_lower(barrier, openings, gate - 1)
+  }
+
+  if gate + 1 < openings.size and barrier.gates[gate + 1].span.high > high {
+    no_safe_ending_is_lower(barrier, openings, gate + 1)
+  }
+}
+
+// Every motor is off, and no gate can be given an order.
+pub spec fn is_settled(barrier: Barrier) -> Bool {
+  barrier.is_still() and every gate in 0..barrier.gates.size { barrier.next_target(gate) is none }
+}
+
+pub spec fn widest_openings(barrier: Barrier) -> [Cm] { barrier.gates.map(gate => gate.span.high) }

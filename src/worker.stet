@@ -35,7 +35,14 @@ pub fn close_gates(site: Site, water: Water) -> Outcome {
   claim never uses Control.motor_stopped except [move_gate]
   claim never uses Control.report except [move_gate, listen_to_silent_sensors]
 
-  with Control = Barrier(site) {
+  // It only ends once no gate can move, and then each is where the last plan announced says.
+  claim planner.is_settled(result.barrier)
+  claim is_latest_plan(planner.widest_openings(result.barrier))
+
+  start = Barrier(site)
+  proof planner.sound_gates_all_close(start)
+  var known = start  // as of the end of the last stage
+  with Control = take start {
     var stage = 0, plan: List<Cm> = List.filled(site.gates.size, 0)
     var watch = Watch { water, closed_at: List.filled(site.gates.size, none) }
     watch.note_closed_gates()
@@ -43,7 +50,11 @@ pub fn close_gates(site: Site, water: Water) -> Outcome {
     Timeline.record(:began(Control.spans()))
 
     loop {
-      movers = planner.next_stage(Control.snapshot())
+      invariant known.is_still()
+      invariant if planner.is_settled(known) { plan == planner.widest_openings(known) }
+      invariant is_latest_plan(plan)
+
+      movers = planner.next_stage(known)
       if movers.is_empty() and not is_worth_waiting(water) { break }
       drill_clock.together(
         movers.size,
@@ -56,11 +67,14 @@ pub fn close_gates(site: Site, water: Water) -> Outcome {
         Timeline.record(:stage_ended(stage, Control.spans()))
       }
 
-      replan(edit plan)
+      known = Control.snapshot()
+      if not known.is_still() { panic("every motor is off when a stage ends") }
+      replan(known, edit plan)
+      proof planner.orders_end_at_the_plan(known)
     }
 
     Outcome {
-      barrier: Control.snapshot(),
+      barrier: known,
       open_to_water: watch.open_to_water else Control.spans(),
       closed_at: watch.closed_at,
     }
@@ -68,11 +82,19 @@ pub fn close_gates(site: Site, water: Water) -> Outcome {
 }
 
 // Works out how far the gates may still go, and announces that if it has changed.
-fn replan(edit plan: List<Cm>) {
-  lowest = planner.lowest_openings(Control.snapshot())
+fn replan(known: Barrier, edit plan: List<Cm>) {
+  lowest = planner.lowest_openings(known)
   if lowest == plan { return }
   plan = lowest
-  Timeline.record(:replanned(plan))
+  announce(plan)
+}
+
+fn announce(plan: [Cm]) { Timeline.record(:replanned(plan)) }
+
+// Until a plan is announced, it's to close every gate.
+spec fn is_latest_plan(openings: [Cm]) -> Bool {
+  (not announce called and every opening in openings { opening == 0 })
+    or (last announce(plan) returned _ and plan == openings)
 }
 
 fn is_worth_waiting(water: Water) -> Bool {
