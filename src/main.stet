@@ -36,6 +36,15 @@ fn read_drill(file: cli.FileOrDash) -> Drill {
 
 // Prints the timeline and the report, and returns the exit code.
 fn run(exercise: Drill, shows_movements: Bool) -> u8 {
+  // It's 0 just if every gate is shut, and said so by the time that the water arrived.
+  claim any worker.close_gates(_, _) returned outcome {
+    (result == 0) == every gate, state in outcome.barrier.gates {
+      state.span.high == 0
+        and outcome.closed_at[gate] is some(second)
+        and second <= exercise.water.arrives_at_second
+    }
+  }
+
   printer = Printer(exercise.barrier, shows_movements)
   with Gates, Instruments = Simulator(exercise), Timeline = printer {
     outcome = worker.close_gates(exercise.barrier, exercise.water)

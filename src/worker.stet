@@ -23,6 +23,11 @@ pub data Outcome {
   barrier: Barrier,           // what's known about the gates in the end
   open_to_water: List<Span>,  // their openings when the water arrives
   closed_at: List<Size?>,     // the second at which each one reported that it was closed
+} where open_to_water.size == barrier.gates.size and agrees_on_closed(barrier, closed_at)
+
+fn agrees_on_closed(known: Barrier, closed_at: [Size?]) -> Bool {
+  closed_at.size == known.gates.size
+    and every gate, state in known.gates { (closed_at[gate] is not none) == (state.span.high == 0) }
 }
 
 // What the task that keeps watch has seen so far.
