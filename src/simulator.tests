@@ -1,6 +1,7 @@
 import ./barrier { Barrier }
 import ./drill_clock { DrillClock, Turns }
 import ./samples { drill_with, jam, silence, site_with }
+import ./sketches { DrillSketch, Trial }
 
 // Runs a test as the only task on the drill's clock.
 fn on_the_clock(scene: fn()) {
@@ -95,3 +96,65 @@ test "a sensor is silent during each of its own silences, which may overlap or t
     )
   }
 }
+
+// One run of a motor. `on` and `off` are the timeline's entries for its start and its stop.
+data Movement { gate: Size, drive: Drive, on: Size, off: Size }
+
+fn movements(site: Site, trial: Trial) -> List<Movement> {
+  var found = List<Movement>()
+  for on, entry in trial.entries {
+    :ordered(gate, role, _, _) = entry.event else continue
+    built = site.gates[gate]
+    drive = if role is :main { built.main } else { built.backup else panic("it has a backup") }
+    later = trial.entries[on..].find_where(next => match next.event {
+      :arrived(at, _) | :trying_backup(at, _) | :given_up(at, _, _) | :went_silent(at, _) =>
+        at == gate
+      else => false
+    })
+
+    found.push(Movement { gate, drive, on, off: on + (later else panic("each motor is stopped")) })
+  }
+
+  found
+}
+
+// Works out from the timeline what the instruments should have measured.
+fn check_measurements(sketch: DrillSketch) {
+  site = sketch.drill().barrier
+  trial = sketch.run()
+  moves = movements(site, trial)
+
+  var peak_kw = 0
+  for at, entry in trial.entries {
+    load_kw = moves.filter(move => move.on <= at < move.off).sum(move => {
+      is_starting = entry.second < trial.entries[move.on].second + move.drive.start_seconds
+      if is_starting { move.drive.start_kw } else { move.drive.run_kw }
+    })
+
+    peak_kw = max(peak_kw, load_kw)
+  }
+
+  var openings = site.gates.map(gate => gate.opening_cm)
+  var widest = List.filled(site.gates.size - 1, 0)
+  for second in 0..=trial.ended_at {
+    for move in moves {
+      start = trial.entries[move.on]
+      stop = trial.entries[move.off]
+      seconds_moving = second - start.second - move.drive.start_seconds
+      if seconds_moving < 0 or second > stop.second { continue }
+      unhindered = start.real_cm[move.gate] - seconds_moving * move.drive.cm_per_minute / 60
+      openings[move.gate] = max(unhindered, stop.real_cm[move.gate])
+    }
+
+    for left, edit gap in widest { gap = max(gap, (openings[left] - openings[left + 1]).abs()) }
+  }
+
+  expect trial.real
+    == Measurements { openings_cm: openings, widest_differences_cm: widest, peak_kw }
+}
+
+test "a whole drill's load and gaps are measured exactly" (sketch: DrillSketch) {
+  check_measurements(sketch)
+}
+
+test "they're measured exactly when faults meet" { check_measurements(sketches.busy(each(0..100))) }
