@@ -73,3 +73,12 @@ test "a silence has to name a gate, and end after it begins" {
     message: "a fault names South, which isn't a gate",
   }
 }
+
+test "a bad fault is refused wherever it's listed" {
+  good = `{"type": "jam", "gate": "West", "drive": "main", "at_cm": 25}`
+  var faults: List<Text> = [good, good]
+  faults.insert(each(0..3), good.replace("West", "South"))
+  expect parse(two_gates_with(faults.join(","))) fails Invalid {
+    message: "a fault names South, which isn't a gate",
+  }
+}

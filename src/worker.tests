@@ -89,6 +89,19 @@ test "a gate that sticks is stopped early, and closes on its backup drive" {
   expect outcome.real.openings_cm == [0, 0]
 }
 
+test "a stuck gate's motor is left on for the drill's own patience" {
+  var site = site_with([40])
+  site.patience_seconds = each(0, 1, 100)
+  _ = run(drill_with(site, [jam("G1", :main, 35)]))
+  expect incidents() == [(8 + site.patience_seconds, :trying_backup(0, 35))]
+}
+
+// G2 should reach 24 cm after 2 + 16 seconds, and gets 5 more, which ends the first stage.
+test "a slow backup drive gets power ahead of a faster main one" {
+  _ = run(drill_with(site_with([40, 40]), [jam("G2", :main, 25)]))
+  expect starts()[..4] == [(0, 0), (0, 1), (23, 1), (23, 0)]
+}
+
 test "a gate is given up when its backup drive can't move it either" {
   outcome = run(drill_with(site_with([40, 40]), [jam("G1", :main, 35), jam("G1", :backup, 99)]))
   expect incidents() == [(13, :trying_backup(0, 35)), (32, :given_up(0, :backup, 35))]
