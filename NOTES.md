@@ -2,7 +2,8 @@
 
 ## Open questions about the spec
 - **May a gate with a silent sensor be ordered further?** Decided: no. It gets no new order until it
-  reports, so its "last ordered movement" always begins at a reported position.
+  reports, so its "last ordered movement" always begins at a reported position. But a sensor is only
+  found to be silent at the end of a movement, so one that fails at rest still gets its next order.
 - **What does a jammed motor draw?** Decided: its running power, as a drive with a torque limiter
   does. If a stalled motor can draw its starting power, set `run_kw` equal to `start_kw`.
 - **Does the drill stop when the water arrives?** Decided: no. Gates that can still move keep closing,
@@ -29,7 +30,9 @@
   is then kept for the rest of the drill. A gate that's given up isn't tried again.
 - A silent gate is listened for every second. If nothing else can move, the drill waits for it until
   the water arrives, and no longer.
-- A gate counts as closed only when it has reported 0 cm. Doing so in the very second that the water
+- A new plan is only announced between stages. If a sensor comes back during one, a neighbor that was
+  waiting for power may be sent below the plan that was last announced.
+ only when it has reported 0 cm. Doing so in the very second that the water
   arrives is in time.
 - If a gate is moving when the water arrives, its opening then is given as its whole movement.
 - A drill is refused if two gates share a name, neighbors begin too far apart, a drive could never get

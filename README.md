@@ -43,22 +43,40 @@ numbers are whole.
 | a fault of `"type": "silence"` | That `gate`'s sensor is silent at `from_second`, and back at `until_second` if there is one |
 
 ## How sure it is
-Proved, for any barrier, of the rules that every order goes through (src/barrier.stet):
-- No order could put neighbors further apart than is allowed, wherever along its order each stops.
-- A gate is taken to be anywhere along its last ordered movement until its sensor reports, and gets
-  no other order until then.
-- The starting and running power of the motors that are on never adds up to more than is available,
-  and a motor's running power is only freed after it has been told to stop. That its starting power
-  is held for all of `start_seconds` is only tested.
-- A gate is only given up after it fell short on its backup drive, or if it has none.
-- An order for a resting, open gate is only refused if a neighbor or the power rules it out.
+The proofs hold for any barrier. They're about what the worker knows and orders, and that this
+matches the simulated gates is only tested. The numbers are those of the rules in NOTES.md.
 
-Also proved: a new plan keeps neighbors within their limits, and leaves a gate open only if it's
-stuck or silent, or a neighbor in the plan holds it there.
+1. **Neighbors stay close.** Proved: no order could put neighbors further apart than is allowed,
+   wherever along its order each stops, and the worker starts no motor without such an order.
+2. **A silent gate may be anywhere along its order.** Proved: it's taken to be, and gets no other
+   order, until its sensor reports. Only what that sensor says after the motor is off counts.
+   Only tested: that it's listened for every second, until the water arrives.
+3. **Power is never exceeded.** Proved: the power set aside for the motors never adds up to more than
+   is available. Starting power is held for `start_seconds` ticks of the clock after the motor starts,
+   and running power until it has been told to stop. Only tested: that a tick lasts one second, and
+   that the worker looks up the right drive for that start time.
+4. **The backup is tried.** Proved: a gate is only given up after it fell short on its backup drive,
+   or if it has none. Only tested: that a sound drive is never stopped early, and so blamed.
+5. **The others close as far as they may.** Proved: a drill only ends once no gate can move, and each
+   is then where the last plan announced says, or shut if there was none. A silent gate counts as at
+   its widest. No safe ending has any gate lower, unless it moves a stuck or silent one. An order for
+   a resting, open gate is only refused if a neighbor or the power rules it out. Only tested: that a
+   drill does end, and that each plan is printed rightly and on time.
+6. **The report shows no gate as more closed than it is.** Proved, given the worker's results: each
+   gate's row has the whole range that it may be in, at both times, and its pair's own limit. No gate
+   is called closed, and nor is the barrier, while it may be open. A drill that runs exits with 0 just
+   if every gate is shut, and was by the time that the water arrived. Only tested: noting the openings
+   as the water arrives and the second at which each gate closes, the measured gaps and load, the
+   table's headings and layout, and the verdict's wording and numbers.
 
-Checked as it runs: the drill file is valid, and a reported position is within the ordered movement.
+Also proved: a drill that's accepted begins with its neighbors close enough, and has the power to
+start each drive.
 
-Only tested, by examples and by generated drills that the simulator measures for itself: that a drill
-ends, that the gates really get as far as a slow model says they could, and that the report's
-openings cover the real ones. Noticing a jam early, the timeline's times and wording, the clock and
-the simulator are tested by examples.
+Checked as it runs: the rest of the drill file is valid, a reported position is within the ordered
+movement, every motor is off when a stage ends, and just the gates that are shut have a closing time.
+
+Besides examples, the tests run generated drills of up to six gates, with up to three jams to a drive
+and three silences to a sensor. Each event is checked against the rules and the real openings, each
+plan and ending against a slow model, the simulator's measurements against another, and what the
+command prints against what happened. How soon a jam is noticed, which gate gets power first and
+`--speed` are only tested by examples.
