@@ -45,6 +45,18 @@ test "short of power, the gates' tasks take turns, however they're scheduled" {
     == Measurements { openings_cm: [0, 0, 0], widest_differences_cm: [2, 20], peak_kw: 70 }
 }
 
+// The movements take 42, 32, 26, 22 and 12 seconds. G2 and G5 each need all the power, which is
+// first free when G4 stops, at second 48.
+test "power that comes free goes at once to the longest movement that it's enough for" {
+  var site = site_with([20, 20, 20, 20, 20], available_kw: 70)
+  for gate, (cm_per_minute, kw) in [(30, 50), (40, 70), (50, 20), (60, 20), (120, 70)] {
+    site.gates[gate].main = Drive { cm_per_minute, start_kw: kw, start_seconds: 2, run_kw: kw }
+  }
+
+  _ = run(drill_with(site))
+  expect starts() == [(0, 0), (0, 2), (26, 3), (48, 1), (80, 4)]
+}
+
 test "starting power is held for all of a long start" {
   start_seconds = each(1, 41, 1000)
   var site = site_with([20, 20], available_kw: 70)
