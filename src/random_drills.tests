@@ -1,6 +1,6 @@
 // Whole drills on generated barriers with generated faults, judged by the simulator's measurements.
 import ./barrier { Phase, Span }
-import ./site { Cm, Role }
+import ./site { Cm, Drive, Role, Site }
 import ./sketches { DrillSketch, Entry, Trial }
 
 fn covers(spans: [Span], openings: [Cm]) -> Bool {
@@ -47,33 +47,39 @@ fn lowered(sketch: DrillSketch, can_reach: fn(Size, Int) -> Bool) -> List<Cm> {
 }
 
 // What an onlooker can tell about a gate from the timeline and the real openings.
-data Observed { span: Span, role: Role = :main, is_silent: Bool = false, is_given_up: Bool = false }
+data Observed {
+  span: Span,
+  role: Role = :main,
+  motor_on_since: Int? = none,
+  is_silent: Bool = false,
+  is_given_up: Bool = false,
+}
 
 // Follows a drill's timeline, and checks each event against the rules and the real faults.
-type Onlooker { sketch: DrillSketch, gates: List<Observed>, plan: List<Cm> }
+type Onlooker {
+  sketch: DrillSketch,
+  site: Site,
+  gates: List<Observed>,
+  plan: List<Cm>,
+  queue: List<Size> = [],  // the gates of this stage that are still waiting for power
+  last_order_at: Int? = none,
+}
 
 fn Onlooker.new(sketch: DrillSketch) -> Onlooker {
-  row = sketch.drill().barrier.gates
+  site = sketch.drill().barrier
+  row = site.gates
   gates = row.map(gate => Observed { span: Span { low: gate.opening_cm, high: gate.opening_cm } })
-  Onlooker { sketch, gates, plan: List.filled(row.size, 0) }
+  Onlooker { sketch, site, gates, plan: List.filled(row.size, 0) }
 }
 
 fn Onlooker.see(edit self, entry: Entry) {
+  @see_power(entry)
   match entry.event {
     :ordered(gate, role, from, to) => {
       expect not @gates[gate].is_silent and not @gates[gate].is_given_up
       expect role == @gates[gate].role and from == entry.real_cm[gate]
-      expect 0 < from - to <= @sketch.step_cm
+      expect 0 < from - to <= @sketch.step_cm and @is_safe(gate, to)
       @gates[gate].span = Span { low: to, high: from }
-
-      // It has to be safe even if both neighbors stop dead.
-      if gate > 0 {
-        expect @gates[gate - 1].span.high - to <= @sketch.allowed_cm(gate - 1)
-      }
-
-      if @gates.get(gate + 1) is some(right) {
-        expect right.span.high - to <= @sketch.allowed_cm(gate)
-      }
     }
     :arrived(gate, opening) => {
       expect opening == entry.real_cm[gate] and opening == @gates[gate].span.low
@@ -109,6 +115,61 @@ fn Onlooker.see(edit self, entry: Entry) {
   expect covers(@spans(), entry.real_cm)
 }
 
+// In each second, motors stop first. Then power goes to the longest movement that it's enough for.
+fn Onlooker.see_power(edit self, entry: Entry) {
+  match entry.event {
+    :ordered(gate, _, _, _) => {
+      if @queue.is_empty() { @queue = @longest_movements_first() }
+      expect gate == @next_to_start(entry.second)
+      @queue.retain(other => other != gate)
+      @gates[gate].motor_on_since = entry.second
+      @last_order_at = entry.second
+    }
+    :arrived(gate, _)
+      | :trying_backup(gate, _)
+      | :given_up(gate, _, _)
+      | :went_silent(gate, _) => if @gates[gate].motor_on_since.take() is not none {
+        expect @last_order_at != entry.second
+      }
+    :stage_ended(_, _) => expect @queue.is_empty()
+    else => {}
+  }
+}
+
+fn Onlooker.longest_movements_first(self) -> List<Size> {
+  var movements = List<(Int, Size)>()
+  for at, gate in @gates {
+    var cm = min(gate.span.high, @sketch.step_cm)
+    while not @is_safe(at, gate.span.high - cm) { cm -= 1 }
+    if cm == 0 or gate.is_silent or gate.is_given_up { continue }
+    drive = @drive(at)
+    movements.push((drive.start_seconds + (cm * 60).ceil_div(drive.cm_per_minute), at))
+  }
+
+  movements.sorted_by(((seconds, _)) => -seconds).map(((_, at)) => at)
+}
+
+// Returns whether a gate could go down to this opening, even if both its neighbors stopped dead.
+fn Onlooker.is_safe(self, gate: Size, to: Int) -> Bool {
+  (gate == 0 or @gates[gate - 1].span.high - to <= @sketch.allowed_cm(gate - 1))
+    and (gate + 1 == @gates.size or @gates[gate + 1].span.high - to <= @sketch.allowed_cm(gate))
+}
+
+fn Onlooker.next_to_start(self, second: Int) -> Size? {
+  var free_kw: Int = @site.available_kw
+  for at, gate in @gates {
+    since = gate.motor_on_since else continue
+    drive = @drive(at)
+    free_kw -= if second < since + drive.start_seconds { drive.start_kw } else { drive.run_kw }
+  }
+
+  @queue.first_where(gate => @drive(gate).start_kw <= free_kw)
+}
+
+fn Onlooker.drive(self, gate: Size) -> Drive {
+  @site.gates[gate].drive(@gates[gate].role) else panic("only a backup that's there is tried")
+}
+
 // Only a drive that has really jammed is blamed.
 fn Onlooker.see_jam(edit self, gate: Size, opening: Cm) {
   built = @sketch.gates[gate]
@@ -117,8 +178,10 @@ fn Onlooker.see_jam(edit self, gate: Size, opening: Cm) {
   @gates[gate].span = Span { low: opening, high: opening }
 }
 
-// No sensor came back unheard during these seconds, in which there was no event.
+// During these seconds, in which there was no event, no gate waited for power that was there, and
+// no sensor came back unheard.
 fn Onlooker.wait(self, from: Int, until: Int) {
+  expect every second in from..until { @next_to_start(second) is none }
   for at, gate in @gates {
     if gate.is_silent {
       expect every second in from..until { @sketch.gates[at].is_silent_at(second) }
