@@ -24,8 +24,9 @@
   never raised.
 - A sensor may be silent, but doesn't lie. A drive halts its gate at the end of the order, and obeys
   a stop, even while the sensor is silent.
-- A stage ends when all its motors are off, so the slowest movement sets its length. The longest
-  movements are offered power first, and a smaller motor may start ahead of one that doesn't fit.
+- A stage ends when all its motors are off, so the slowest movement sets its length.
+- Power is offered in the second that it comes free, first to the movements that were longest when
+  the stage began. A smaller motor may start ahead of one that doesn't fit.
 - A gate that falls short of its order has stuck. Its backup drive is tried from the next stage, and
   is then kept for the rest of the drill. A gate that's given up isn't tried again.
 - A silent gate is listened for every second. If nothing else can move, the drill waits for it until

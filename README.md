@@ -77,6 +77,6 @@ movement, every motor is off when a stage ends, and just the gates that are shut
 
 Besides examples, the tests run generated drills of up to six gates, with up to three jams to a drive
 and three silences to a sensor. Each event is checked against the rules and the real openings, each
-plan and ending against a slow model, the simulator's measurements against another, and what the
-command prints against what happened. How soon a jam is noticed, which gate gets power first and
-`--speed` are only tested by examples.
+plan, ending and turn for power against a slow model, the simulator's measurements against another,
+and what the command prints against what happened. How soon a jam is noticed and `--speed` are only
+tested by examples.

@@ -23,9 +23,14 @@ pub data Pace { speed: Speed, began_at: MonotonicTime }
 pub type Turns {
   pace: Pace?,  // none to run as fast as possible
   second: Size = 0,
-  due: Deque<Int> = Deque(),      // the task whose turn it is, and then the rest of this second's
-  waiting: Deque<Int> = Deque(),  // the tasks that are waiting for the next second
+  due: Deque<Int> = Deque(),  // the task whose turn it is, and then the rest of this second's
+  early: List<Int> = [],      // the tasks that are waiting for the next second
+  late: List<Int> = [],       // and those that will go after them in it
+  supervisor: Int = 0,
 }
+
+// When a task wants its turn in the next second.
+type NextTurn = early | late | finished
 
 pub fn Turns.new(pace: Pace? = none) -> Turns { Turns { pace } }
 
@@ -37,26 +42,36 @@ fn Turns.next_second_at(self) -> MonotonicTime? {
   pace.began_at + Duration.from_seconds(@second + 1) / pace.speed
 }
 
-fn Turns.task_count(self) -> Size { @due.size + @waiting.size }
+fn Turns.task_count(self) -> Size { @due.size + @early.size + @late.size }
 
+// Lines up `count` tasks, and then their supervisor.
 fn Turns.begin(edit self, count: Size) {
   require @task_count() == 0
 
-  for task in 0..count { @due.push_back(task) }
+  @supervisor = count
+  for task in 0..=count { @due.push_back(task) }
 }
 
 fn Turns.current(self) -> Int? { @due.first() }
 
 // Ends the current task's turn, and returns its number.
-fn Turns.end_turn(edit self, wants_another: Bool) -> Int {
+fn Turns.end_turn(edit self, next: NextTurn) -> Int {
   task = @due.pop_front() else panic("only a task that has the turn can end it")
-  if wants_another { @waiting.push_back(task) }
+  match next {
+    :early if task != @supervisor => @early.push(task)
+    :early | :late => @late.push(task)
+    :finished => {}
+  }
+
   task
 }
 
 fn Turns.next_second(edit self) {
   @second += 1
-  swap(edit @due, edit @waiting)
+  for task in @early { @due.push_back(task) }
+  for task in @late { @due.push_back(task) }
+  @early.clear()
+  @late.clear()
 }
 
 // Returns how many seconds the drill has been going.
@@ -65,7 +80,7 @@ pub fn now() -> Size { DrillClock.now() }
 // Runs `count` tasks of `work`, numbered from 0, and `supervise`, until all have ended. In each
 // second, `supervise` has the last turn. Calls of this can't be nested.
 pub fn together(count: Size, work: concurrent fn(Int), supervise: fn()) {
-  DrillClock.begin(count + 1)
+  DrillClock.begin(count)
   _ = tasks.all(
     () => take_part(count, supervise),
     () => tasks.each_index(count, task => take_part(task, () => work(task))),
@@ -75,7 +90,7 @@ pub fn together(count: Size, work: concurrent fn(Int), supervise: fn()) {
 fn take_part(task: Int, work: fn()) {
   wait_for_turn(task)
   work()
-  _ = DrillClock.end_turn(false)
+  _ = DrillClock.end_turn(:finished)
   hand_over()
 }
 
@@ -83,8 +98,13 @@ fn take_part(task: Int, work: fn()) {
 pub fn is_alone() -> Bool { DrillClock.task_count() == 1 }
 
 // Waits for the next second. Only a task that `together` started may call this.
-pub fn tick() {
-  task = DrillClock.end_turn(true)
+pub fn tick() { wait_for_next_turn(:early) }
+
+// Like `tick`, but this task then goes after those that called `tick`, and so sees what they did.
+pub fn tick_late() { wait_for_next_turn(:late) }
+
+fn wait_for_next_turn(next: NextTurn) {
+  task = DrillClock.end_turn(next)
   hand_over()
   wait_for_turn(task)
 }

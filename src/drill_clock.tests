@@ -28,6 +28,22 @@ test "tasks wait at the same time, and take turns in order however they're sched
   expect now() == 6
 }
 
+test "late turns come after the others, in order, and the supervisor's is still last" {
+  together(
+    4,
+    task => {
+      if task % 2 == 0 { tick_late() } else { tick() }
+      Diary.add(now(), task)
+    },
+    () => {
+      tick()
+      Diary.add(now(), 4)
+    },
+  )
+
+  expect Diary.all() == [(1, 1), (1, 3), (1, 0), (1, 2), (1, 4)]
+}
+
 type Nap = Int where 0 <= it <= 100
 type Naps = List<Nap> where it.size <= 4
 type Sleepers = List<Naps> where it.size <= 5

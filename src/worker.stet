@@ -195,11 +195,13 @@ fn move_gate(gate: Size, patience_seconds: Int) {
   }
 }
 
+// The gates that are waiting ask in their stage's order, once the moving ones have given back all
+// the power that they will in that second.
 fn wait_for_order(gate: Size) -> Order {
   loop {
     match take Control.start(gate) {
       :ordered(order) => return order
-      :no_power => drill_clock.tick()
+      :no_power => drill_clock.tick_late()
       :nowhere_to_go => panic("neighbors only go down, so a gate that could move still can")
     }
   }
