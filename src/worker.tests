@@ -186,3 +186,13 @@ test "the plan changes with each gate that's given up or heard from again" {
   expect plans() == [[85, 55, 25, 0], [85, 55, 30, 60], [85, 55, 25, 0]]
   expect outcome.real.openings_cm == [85, 55, 25, 0]
 }
+
+// Only one motor can be on. When G1's sensor comes back, G2 is waiting for the slow G3 to stop.
+test "a sensor that comes back during a stage changes the plan before a neighbor goes further" {
+  var site = site_with([100, 100, 100], available_kw: 50)
+  site.gates[2].main.cm_per_minute = 20
+  _ = run(drill_with(site, [silence("G1", 0, 130)]))
+  expect plans() == [[100, 70, 40], [0, 0, 0]]
+  expect Timeline.events.has((173, :ordered(1, :main, 80, 60)))
+  expect Timeline.events.has((130, :replanned([0, 0, 0])))
+}
