@@ -79,6 +79,7 @@ fn Onlooker.see(edit self, entry: Entry) {
       expect not @gates[gate].is_silent and not @gates[gate].is_given_up
       expect role == @gates[gate].role and from == entry.real_cm[gate]
       expect 0 < from - to <= @sketch.step_cm and @is_safe(gate, to)
+      expect to >= @plan[gate]
       @gates[gate].span = Span { low: to, high: from }
     }
     :arrived(gate, opening) => {
@@ -178,9 +179,10 @@ fn Onlooker.see_jam(edit self, gate: Size, opening: Cm) {
   @gates[gate].span = Span { low: opening, high: opening }
 }
 
-// During these seconds, in which there was no event, no gate waited for power that was there, and
-// no sensor came back unheard.
+// During these seconds, in which there was no event, the plan was up to date, no gate waited for
+// power that was there, and no sensor came back unheard.
 fn Onlooker.wait(self, from: Int, until: Int) {
+  if from < until { expect @plan == @best_plan() }
   expect every second in from..until { @next_to_start(second) is none }
   for at, gate in @gates {
     if gate.is_silent {
