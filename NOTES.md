@@ -31,9 +31,8 @@
   is then kept for the rest of the drill. A gate that's given up isn't tried again.
 - A silent gate is listened for every second. If nothing else can move, the drill waits for it until
   the water arrives, and no longer.
-- A new plan is only announced between stages. If a sensor comes back during one, a neighbor that was
-  waiting for power may be sent below the plan that was last announced.
- only when it has reported 0 cm. Doing so in the very second that the water
+- A new plan is announced in the second that it changes, even during a stage, and no order passes it.
+- A gate counts as closed only when it has reported 0 cm. Doing so in the very second that the water
   arrives is in time.
 - If a gate is moving when the water arrives, its opening then is given as its whole movement.
 - A drill is refused if two gates share a name, neighbors begin too far apart, a drive could never get

@@ -13,8 +13,8 @@ It exits with 0 if every gate reported closed in time, with 1 if not, and with 2
 be read or run. Part of what that drill prints:
 
       2:09  South's sensor is silent. It may be anywhere from 300 to 350 cm.
-      2:09  Stage 2 done:   300  300  300  300  300  350?
       2:09  New plan, to:    50  110  170  230  290  350
+      2:09  Stage 2 done:   300  300  300  300  300  350?
       2:39  Harbor sticks at 270 cm. Its backup drive will be tried.
     ...
     Gate       Open to the water  Opening left  Widest gap to next  State

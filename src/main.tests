@@ -77,8 +77,8 @@ test "a gate that sticks holds its neighbor open" with scenarios {
       0:00  Water at 300 cm is due at 2:00.
       0:00  Openings, cm:   60  50
       0:12  East sticks at 45 cm, and has no backup drive.
+      0:12  New plan, to:   15  45
       0:22  Stage 1 done:   40  45
-      0:22  New plan, to:   15  45
       0:44  Stage 2 done:   20  45
       0:51  Stage 3 done:   15  45
 

@@ -212,13 +212,11 @@ fn Onlooker.best_ending(self) -> List<Cm> {
 
 fn check_timeline_and_ending(sketch: DrillSketch, trial: Trial) {
   var onlooker = Onlooker(sketch), second = 0
-  for at, entry in trial.entries {
+  for entry in trial.entries {
     onlooker.wait(second, entry.second)
     onlooker.see(entry)
     second = entry.second
-    if entry.event is :stage_ended(_, _) and onlooker.plan != onlooker.best_plan() {
-      expect trial.entries.get(at + 1)?.event is some(:replanned(_))
-    }
+    if entry.event is :stage_ended(_, _) { expect onlooker.plan == onlooker.best_plan() }
   }
 
   onlooker.wait(second, max(trial.ended_at, sketch.water_second) + 1)

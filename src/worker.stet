@@ -30,8 +30,14 @@ fn agrees_on_closed(known: Barrier, closed_at: [Size?]) -> Bool {
     and every gate, state in known.gates { (closed_at[gate] is not none) == (state.span.high == 0) }
 }
 
-// What the task that keeps watch has seen so far.
-type Watch { water: Water, closed_at: List<Size?>, open_to_water: List<Span>? = none }
+// What the task that keeps watch has seen so far, and the plan that it last announced.
+type Watch {
+  water: Water,
+  known: Barrier,
+  plan: List<Cm>,
+  closed_at: List<Size?>,
+  open_to_water: List<Span>? = none,
+}
 
 // Runs stages until no gate can move. A silent sensor is waited for until the water arrives.
 pub fn close_gates(site: Site, water: Water) -> Outcome {
@@ -46,20 +52,28 @@ pub fn close_gates(site: Site, water: Water) -> Outcome {
 
   start = Barrier(site)
   proof planner.sound_gates_all_close(start)
-  var known = start  // as of the end of the last stage
+  var watch = Watch {
+    water,
+    known: start,
+    plan: List.filled(site.gates.size, 0),
+    closed_at: List.filled(site.gates.size, none),
+  }
+
   with Control = take start {
-    var stage = 0, plan: List<Cm> = List.filled(site.gates.size, 0)
-    var watch = Watch { water, closed_at: List.filled(site.gates.size, none) }
+    var stage = 0
     watch.note_closed_gates()
     Timeline.record(:forecast(water))
     Timeline.record(:began(Control.spans()))
 
     loop {
-      invariant known.is_still()
-      invariant if planner.is_settled(known) { plan == planner.widest_openings(known) }
-      invariant is_latest_plan(plan)
+      invariant watch.known.is_still()
+      invariant if planner.is_settled(watch.known) {
+        watch.plan == planner.widest_openings(watch.known)
+      }
 
-      movers = planner.next_stage(known)
+      invariant is_latest_plan(watch.plan)
+
+      movers = planner.next_stage(watch.known)
       if movers.is_empty() and not is_worth_waiting(water) { break }
       drill_clock.together(
         movers.size,
@@ -72,14 +86,12 @@ pub fn close_gates(site: Site, water: Water) -> Outcome {
         Timeline.record(:stage_ended(stage, Control.spans()))
       }
 
-      known = Control.snapshot()
-      if not known.is_still() { panic("every motor is off when a stage ends") }
-      replan(known, edit plan)
-      proof planner.orders_end_at_the_plan(known)
+      if not watch.known.is_still() { panic("every motor is off when a stage ends") }
+      proof planner.orders_end_at_the_plan(watch.known)
     }
 
     Outcome {
-      barrier: known,
+      barrier: watch.known,
       open_to_water: watch.open_to_water else Control.spans(),
       closed_at: watch.closed_at,
     }
@@ -87,11 +99,11 @@ pub fn close_gates(site: Site, water: Water) -> Outcome {
 }
 
 // Works out how far the gates may still go, and announces that if it has changed.
-fn replan(known: Barrier, edit plan: List<Cm>) {
-  lowest = planner.lowest_openings(known)
-  if lowest == plan { return }
-  plan = lowest
-  announce(plan)
+fn Watch.replan(edit self) {
+  lowest = planner.lowest_openings(@known)
+  if lowest == @plan { return }
+  @plan = lowest
+  announce(@plan)
 }
 
 fn announce(plan: [Cm]) { Timeline.record(:replanned(plan)) }
@@ -111,6 +123,8 @@ fn Watch.keep(edit self) {
   loop {
     drill_clock.tick()
     listen_to_silent_sensors()
+    @known = Control.snapshot()
+    @replan()
     @note_closed_gates()
     if drill_clock.now() == @water.arrives_at_second {
       @open_to_water = Control.spans()
