@@ -21,3 +21,4 @@ END
 }
 
 expect_quick_drill 10 '"type": "silence", "from_second": &' 'sensor silent, really at 999 cm'
+expect_quick_drill 50 '"type": "jam", "drive": "main", "at_cm": &' stuck
