@@ -16,6 +16,13 @@ pub type Fault = jam(Jam) | silence(Silence)
 
 pub Fault is Json { tag = :member("type") }
 
+pub fn Fault.gate(self) -> Str {
+  match self {
+    :jam(jam) => jam.gate
+    :silence(silence) => silence.gate
+  }
+}
+
 // The faults are for the simulator alone. The worker has to find them out.
 pub data Drill { water: Water, barrier: Site, faults: List<Fault> = [] }
 

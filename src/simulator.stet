@@ -32,13 +32,21 @@ fn Motor.draw_kw(self, second: Size) -> Int {
 
 pub shared type Simulator {
   site: Site,
-  faults: List<Fault>,
+  faults_by_gate: List<List<Fault>>,
   motors: List<Motor?>,
   measured: Measurements,
   second: Size = 0,
 }
 
 pub fn Simulator.new(exercise: Drill) -> Simulator {
+  // Each gate gets all the faults that name it, and no others.
+  claim every at, gate in exercise.barrier.gates {
+    every fault: Fault {
+      result.faults_by_gate[at].has(fault)
+        == (exercise.faults.has(fault) and fault.gate() == gate.name)
+    }
+  }
+
   row = exercise.barrier.gates
   var measured = Measurements {
     openings_cm: row.map(gate => gate.opening_cm),
@@ -48,7 +56,7 @@ pub fn Simulator.new(exercise: Drill) -> Simulator {
   measured.note_differences()
   Simulator {
     site: exercise.barrier,
-    faults: exercise.faults,
+    faults_by_gate: row.map(gate => exercise.faults.filter(fault => fault.gate() == gate.name)),
     motors: List.filled(row.size, none),
     measured,
   }
@@ -74,33 +82,30 @@ fn Simulator.catch_up(edit self) {
 
 // Returns the opening at which this drive jams, or 0 if it can close its gate.
 fn Simulator.lowest_reach(self, gate: Size, role: Role) -> Cm {
-  require gate < @site.gates.size
+  require gate < @faults_by_gate.size
 
   // It passes none of its jams, in whatever order they're listed, and nothing else stops it.
-  spec name = @site.gates[gate].name
-  claim every fault in @faults {
-    if fault is :jam(jam) and jam.gate == name and jam.drive == role { jam.at_cm <= result }
+  claim every fault in @faults_by_gate[gate] {
+    if fault is :jam(jam) and jam.drive == role { jam.at_cm <= result }
   }
 
-  claim result == 0 or any fault in @faults {
-    fault is :jam(jam) and jam.gate == name and jam.drive == role and jam.at_cm == result
+  claim result == 0 or any fault in @faults_by_gate[gate] {
+    fault is :jam(jam) and jam.drive == role and jam.at_cm == result
   }
 
   var lowest: Cm = 0
-  for fault in @faults {
-    if fault is :jam(jam) and jam.gate == @site.gates[gate].name and jam.drive == role {
-      lowest = max(lowest, jam.at_cm)
-    }
+  for fault in @faults_by_gate[gate] {
+    if fault is :jam(jam) and jam.drive == role { lowest = max(lowest, jam.at_cm) }
   }
 
   lowest
 }
 
 fn Simulator.is_silent(self, gate: Size) -> Bool {
-  @faults.any(fault => {
+  @faults_by_gate[gate].any(fault => {
     :silence(silence) = fault else return false
     has_ended = silence.until_second is some(until) and until <= @second
-    silence.gate == @site.gates[gate].name and silence.from_second <= @second and not has_ended
+    silence.from_second <= @second and not has_ended
   })
 }
 
