@@ -29,6 +29,14 @@ test "each gate needs a name of its own" {
   expect refusal("East", `East\nWest`).contains("control characters")
 }
 
+test "spaces around a name, or another way to type an accent, don't make it a new one" {
+  twin = each("West ", " West")
+  expect refusal("East", twin) == "two gates are named {twin}"
+
+  accented = two_gates.replace("West", `\u00c9cluse`).replace("East", `E\u0301cluse`)
+  expect parse(accented) fails Invalid { message: "two gates are named E\u{301}cluse" }
+}
+
 test "every drive has to be able to start" {
   expect refusal(`"available_kw": 80`, `"available_kw": 60`) == "accepted"
   expect refusal(`"available_kw": 80`, `"available_kw": 59`)
