@@ -37,7 +37,8 @@
 - If a gate is moving when the water arrives, its opening then is given as its whole movement.
 - A drill is refused if two gates share a name, neighbors begin too far apart, a drive could never get
   the power to start or runs on more than it starts with, a fault names a gate or a drive that isn't
-  there, or a field is unknown.
+  there, or a field is unknown. Spaces around a name, or another way to type its accents, don't make
+  it a different one. A fault has to spell its gate's name exactly.
 - No number may be above 1,000,000,000, so that the arithmetic can't overflow.
 - Time passes in whole seconds, and a drill gives the same output on every run and at any `--speed`.
   Each second is simulated, so 1,000 gates over a whole day take a few real seconds.

@@ -1,5 +1,6 @@
 // Reads a drill file, and refuses one that can't be run safely.
 import json { Json }
+import unicode
 import ./site { Amount, Cm, Drive, Name, Positive, Role, Site }
 
 pub data Water { level_cm: Amount, arrives_at_second: Positive }
@@ -53,7 +54,8 @@ spec fn can_start_every_drive(barrier: Site) -> Bool {
 fn check_names(barrier: Site) {
   var names = Set<Text>()
   for gate in barrier.gates {
-    if not names.add(gate.name) { fail Invalid { message: "two gates are named {gate.name}" } }
+    as_read = unicode.nfc(unicode.trim(gate.name))
+    if not names.add(as_read) { fail Invalid { message: "two gates are named {gate.name}" } }
   }
 }
 
