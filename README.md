@@ -70,7 +70,7 @@ matches the simulated gates is only tested. The numbers are those of the rules i
    table's headings and layout, and the verdict's wording and numbers.
 
 Also proved: a drill that's accepted begins with its neighbors close enough, and has the power to
-start each drive.
+start each drive. The limits that the worker keeps to are the ones that were read from the file.
 
 Checked as it runs: the rest of the drill file is valid, a reported position is within the ordered
 movement, every motor is off when a stage ends, and just the gates that are shut have a closing time.

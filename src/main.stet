@@ -55,6 +55,13 @@ fn run(exercise: Drill, shows_movements: Bool) -> u8 {
 }
 
 fn main() -> u8 {
+  // The drill that's run is the one that was read, and its exit code is the program's.
+  claim before worker.close_gates(site, water) {
+    any drill.parse(_) returned parsed { site == parsed.barrier and water == parsed.water }
+  }
+
+  claim every run(_, _) returned code { result == code }
+
   options = cli.read<Options>(program) catch e { return cli.report(e) }
   exercise = read_drill(options.file) catch e {
     return io.report(2, "{program}: {system.unquoted_line(e.message)}")

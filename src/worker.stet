@@ -42,9 +42,13 @@ type Watch {
 // Runs stages until no gate can move. A silent sensor is waited for until the water arrives.
 pub fn close_gates(site: Site, water: Water) -> Outcome {
   claim never uses Gates.start except [move_gate]
+  claim never uses Gates.stop except [move_gate]
   claim never uses Control.motor_running except [move_gate]
   claim never uses Control.motor_stopped except [move_gate]
   claim never uses Control.report except [move_gate, listen_to_silent_sensors]
+
+  // The limits that it keeps to are the site's own.
+  claim before Barrier.new(given) { given == site }
 
   // It only ends once no gate can move, and then each is where the last plan announced says.
   claim planner.is_settled(result.barrier)
