@@ -1,9 +1,15 @@
 # Notes
 
 ## Open questions about the spec
+- **Is a sensor that fails while its gate rests "silent"?** Decided: not until it misses the report at
+  the end of a movement. Until then its last report stands, or the opening in the file. So the gate
+  gets one more order, and one that's shut still counts as closed, with no word of its sensor. The
+  alternative is to check every sensor each second, and hold such a gate and flag it in the report.
 - **May a gate with a silent sensor be ordered further?** Decided: no. It gets no new order until it
-  reports, so its "last ordered movement" always begins at a reported position. But a sensor is only
-  found to be silent at the end of a movement, so one that fails at rest still gets its next order.
+  reports, so its "last ordered movement" always begins at a reported position.
+- **Is a silent sensor waited for once the water has arrived?** Decided: only while other gates move.
+  So a dropout of a few seconds can then end the drill with sound gates left open. The alternative is
+  to wait for a set time, which the drill file would have to give.
 - **What does a jammed motor draw?** Decided: its running power, as a drive with a torque limiter
   does. If a stalled motor can draw its starting power, set `run_kw` equal to `start_kw`.
 - **Does the drill stop when the water arrives?** Decided: no. Gates that can still move keep closing,

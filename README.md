@@ -10,7 +10,7 @@ tried on its backup drive, and the others are replanned around one that stays st
     out/barrier-drill --speed 60 -v drills/storm.json  # a minute each second, with every order
 
 It exits with 0 if every gate reported closed in time, with 1 if not, and with 2 if the drill can't
-be read or run. Part of what that drill prints:
+be read or run. If its output can't be written, it doesn't exit with 0. Part of what that drill prints:
 
       2:09  South's sensor is silent. It may be anywhere from 300 to 350 cm.
       2:09  New plan, to:    50  110  170  230  290  350
@@ -50,7 +50,8 @@ matches the simulated gates is only tested. The numbers are those of the rules i
    wherever along its order each stops, and the worker starts no motor without such an order.
 2. **A silent gate may be anywhere along its order.** Proved: it's taken to be, and gets no other
    order, until its sensor reports. Only what that sensor says after the motor is off counts.
-   Only tested: that it's listened for every second, until the water arrives.
+   Silent here means that it missed the report at the end of a movement. A sensor that fails at rest
+   isn't noticed until then. Only tested: that a silent one is listened for every second.
 3. **Power is never exceeded.** Proved: the power set aside for the motors never adds up to more than
    is available. Starting power is held for `start_seconds` ticks of the clock after the motor starts,
    and running power until it has been told to stop. Only tested: that a tick lasts one second, and
@@ -61,7 +62,7 @@ matches the simulated gates is only tested. The numbers are those of the rules i
    is then where the last plan announced says, or shut if there was none. A silent gate counts as at
    its widest. No safe ending has any gate lower, unless it moves a stuck or silent one. An order for
    a resting, open gate is only refused if a neighbor or the power rules it out. Only tested: that a
-   drill does end, and that each plan is printed rightly and on time.
+   drill does end, and that each plan is printed rightly, and before any order that needs it.
 6. **The report shows no gate as more closed than it is.** Proved, given the worker's results: each
    gate's row has the whole range that it may be in, at both times, and its pair's own limit. No gate
    is called closed, and nor is the barrier, while it may be open. A drill that runs exits with 0 just

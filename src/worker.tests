@@ -164,6 +164,26 @@ test "a silence in the middle of a movement holds nothing up" {
   expect incidents().is_empty()
 }
 
+// G1 reports at second 4, and then rests until G2 ends the stage.
+test "a sensor that fails at rest isn't missed until its gate's next movement ends" {
+  var site = site_with([60, 60])
+  site.gates[0].main.cm_per_minute = 600
+  outcome = run(drill_with(site, [silence("G1", 10)]))
+  expect Timeline.events.has((22, :ordered(0, :main, 40, 20)))
+  expect incidents() == [(31, :went_silent(0, Span { low: 20, high: 40 }))]
+  expect outcome.real.openings_cm == [20, 10]
+}
+
+test "a gate that has reported that it's shut still counts as shut when its sensor fails" {
+  outcome = run(drill_with(site_with([5, 20]), [silence("G1", 10)]))
+  expect outcome.spans[0] == Span { low: 0, high: 0 } and incidents().is_empty()
+}
+
+test "once the water has arrived, a silent sensor isn't waited for" {
+  outcome = run(drill_with(site_with([100]), [silence("G1", 44, 50)], arrives_at_second: 30))
+  expect outcome.seconds == 49 and outcome.spans == [Span { low: 60, high: 80 }]
+}
+
 fn plans() -> List<List<Cm>> {
   Timeline.events.filter_map(((_, event)) => if event is :replanned(plan) { plan } else { none })
 }
