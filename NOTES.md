@@ -47,4 +47,5 @@
   it a different one. A fault has to spell its gate's name exactly.
 - No number may be above 1,000,000,000, so that the arithmetic can't overflow.
 - Time passes in whole seconds, and a drill gives the same output on every run and at any `--speed`.
-  Each second is simulated, so 1,000 gates over a whole day take a few real seconds.
+  Each second is simulated, so 1,000 gates over a whole day take a few real seconds. A wait of years,
+  for a silent sensor or a jammed motor, takes minutes.

@@ -10,7 +10,8 @@ tried on its backup drive, and the others are replanned around one that stays st
     out/barrier-drill --speed 60 -v drills/storm.json  # a minute each second, with every order
 
 It exits with 0 if every gate reported closed in time, with 1 if not, and with 2 if the drill can't
-be read or run. If its output can't be written, it doesn't exit with 0. Part of what that drill prints:
+be read or run. If its output can't be written, it doesn't exit with 0. Part of what that drill
+prints:
 
       2:09  South's sensor is silent. It may be anywhere from 300 to 350 cm.
       2:09  New plan, to:    50  110  170  230  290  350
@@ -72,6 +73,7 @@ matches the simulated gates is only tested. The numbers are those of the rules i
 
 Also proved: a drill that's accepted begins with its neighbors close enough, and has the power to
 start each drive. The limits that the worker keeps to are the ones that were read from the file.
+Reading them rightly is only tested.
 
 Checked as it runs: the rest of the drill file is valid, a reported position is within the ordered
 movement, every motor is off when a stage ends, and just the gates that are shut have a closing time.
