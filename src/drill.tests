@@ -19,6 +19,21 @@ test "a number that's out of range is refused" {
   expect refusal(`"run_kw": 25`, `"run_kw": 61`).contains("run_kw can't be more than start_kw")
 }
 
+// Puts a wait into the sample, in place of the name "step_cm".
+fn wait_and_step(value: Str) -> Text { "\"sensor_wait_seconds\": {value}, \"step_cm\"" }
+
+test "the wait for a sensor is 300 seconds, unless the file gives one of up to a day" {
+  expect parse(two_gates).barrier.sensor_wait_seconds == 300
+  seconds = each(0, 1, 86_400)
+  drill = parse(two_gates.replace(`"step_cm"`, wait_and_step("{seconds}")))
+  expect drill.barrier.sensor_wait_seconds == seconds
+}
+
+test "any other wait is refused, by the field's name" {
+  value = each("-1", "86401", "99999999999999999999", "1.5", `"300"`, "null", "true", "[]")
+  expect refusal(`"step_cm"`, wait_and_step(value)).starts_with(`"barrier.sensor_wait_seconds": `)
+}
+
 test "a misspelled field is refused, and not skipped" {
   expect refusal(`"backup"`, `"back_up"`).contains("back_up")
 }

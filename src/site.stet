@@ -50,11 +50,14 @@ pub fn Gate.drive(self, role: Role) -> Drive? {
 
 pub type Row = List<Gate> where it.size > 0, "needs at least one gate"
 
+pub type WaitSeconds = Int where 0 <= it <= 86_400
+
 pub data Site {
   available_kw: Positive,
   max_difference_cm: Positive,
-  step_cm: Positive,             // the longest movement that one order may ask for
+  step_cm: Positive,  // the longest movement that one order may ask for
   patience_seconds: Amount = 5,  // how far a gate may fall behind before its motor is stopped
+  sensor_wait_seconds: WaitSeconds = 300,  // the least that a silent sensor is waited for
   gates: Row,
 }
 
