@@ -52,6 +52,7 @@ data Observed {
   role: Role = :main,
   motor_on_since: Int? = none,
   is_silent: Bool = false,
+  wait_ends_at: Int = 0,  // for the last time that its sensor was missed
   is_given_up: Bool = false,
 }
 
@@ -100,6 +101,7 @@ fn Onlooker.see(edit self, entry: Entry) {
     :went_silent(gate, span) => {
       expect span == @gates[gate].span and @sketch.gates[gate].is_silent_at(entry.second)
       @gates[gate].is_silent = true
+      @gates[gate].wait_ends_at = entry.second + @sketch.sensor_wait_seconds
     }
     :heard_again(gate, opening) => {
       expect opening == entry.real_cm[gate] and not @sketch.gates[gate].is_silent_at(entry.second)
@@ -191,6 +193,14 @@ fn Onlooker.wait(self, from: Int, until: Int) {
   }
 }
 
+// Returns whether a drill has to end in this second, once all its events have been seen.
+fn Onlooker.is_over(self, second: Int) -> Bool {
+  is_moving = @gates.any(gate => gate.motor_on_since is not none)
+  silent = @gates.filter(gate => gate.is_silent)
+  has_waited = second >= @sketch.water_second and silent.all(gate => second >= gate.wait_ends_at)
+  not is_moving and (silent.is_empty() or has_waited) and @longest_movements_first().is_empty()
+}
+
 fn Onlooker.spans(self) -> List<Span> { @gates.map(gate => gate.span) }
 
 // A plan can't know about the jams that haven't been met yet.
@@ -214,12 +224,15 @@ fn check_timeline_and_ending(sketch: DrillSketch, trial: Trial) {
   var onlooker = Onlooker(sketch), second = 0
   for entry in trial.entries {
     onlooker.wait(second, entry.second)
+    expect not any earlier in second..entry.second { onlooker.is_over(earlier) }
     onlooker.see(entry)
     second = entry.second
     if entry.event is :stage_ended(_, _) { expect onlooker.plan == onlooker.best_plan() }
   }
 
   onlooker.wait(second, max(trial.ended_at, sketch.water_second) + 1)
+  expect not any earlier in second..trial.ended_at { onlooker.is_over(earlier) }
+  expect onlooker.is_over(trial.ended_at)
   expect trial.outcome.barrier.spans() == onlooker.spans()
   expect onlooker.plan == onlooker.best_ending()
   for at, gate in onlooker.gates {
@@ -235,6 +248,10 @@ test "whatever goes wrong, a drill keeps every rule, and ends where its last pla
 }
 
 test "the same holds when faults meet" { _ = run_safely(sketches.busy(each(0..300))) }
+
+test "and when the water arrives early, so that the waits decide when a drill ends" {
+  _ = run_safely(DrillSketch { ..sketches.busy(each(0..300)), water_second: 1 })
+}
 
 test "the busy drills reach the cases that they're there for" {
   trials = List.filled_by(60, seed => sketches.busy(seed).run())
@@ -256,7 +273,12 @@ fn Trial.ends_with(self, phase: Phase) -> Bool {
 test "if every sensor comes back in time, each gate closes as far as it possibly could" (
   drawn: DrillSketch,
 ) {
-  var sketch = DrillSketch { ..drawn, water_second: 300 }
+  // No silence goes on past second 300, so either of these outlasts it.
+  var sketch = each(
+    DrillSketch { ..drawn, water_second: 300 },
+    DrillSketch { ..drawn, sensor_wait_seconds: 300 },
+  )
+
   for edit gate in sketch.gates {
     for edit quiet in gate.silences { quiet.seconds = quiet.seconds else 200 }
   }

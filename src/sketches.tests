@@ -14,6 +14,7 @@ pub type Few = Int where 1 <= it <= 40
 pub type UpTo100 = Int where 0 <= it <= 100
 pub type Seconds = Int where 1 <= it <= 200
 pub type WaterSecond = Int where 1 <= it <= 600
+pub type SensorWait = Int where 0 <= it <= 300
 
 pub type Jams = List<UpTo100> where it.size <= 3
 
@@ -45,6 +46,7 @@ pub data DrillSketch {
   step_cm: Few,
   spare_kw: UpTo100,  // above what the largest motor needs to start
   patience_seconds: UpTo100,
+  sensor_wait_seconds: SensorWait,
   water_second: WaterSecond,
   fault_order: u64,  // the seed that shuffles the faults
 }
@@ -61,6 +63,7 @@ pub fn busy(seed: Int) -> DrillSketch {
     patience_seconds: rng.between(0, 10),
     water_second: rng.between(1, 600),
     fault_order: rng.next(),
+    sensor_wait_seconds: if rng.chance(0.2) { 0 } else { rng.between(1, 150) },
   }
 }
 
@@ -141,6 +144,7 @@ fn DrillSketch.site(self) -> Site {
     max_difference_cm: @max_difference_cm,
     step_cm: @step_cm,
     patience_seconds: @patience_seconds,
+    sensor_wait_seconds: @sensor_wait_seconds,
     gates,
   }
 }

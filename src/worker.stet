@@ -36,10 +36,12 @@ type Watch {
   known: Barrier,
   plan: List<Cm>,
   closed_at: List<Size?>,
+  silent_since: List<Size?>,  // for each sensor that's silent now, the second that its wait began
   open_to_water: List<Span>? = none,
 }
 
-// Runs stages until no gate can move. A silent sensor is waited for until the water arrives.
+// Runs stages until no gate can move. A silent sensor is waited for until the water has arrived and
+// its own wait is over.
 pub fn close_gates(site: Site, water: Water) -> Outcome {
   claim never uses Gates.start except [move_gate]
   claim never uses Gates.stop except [move_gate]
@@ -61,6 +63,7 @@ pub fn close_gates(site: Site, water: Water) -> Outcome {
     known: start,
     plan: List.filled(site.gates.size, 0),
     closed_at: List.filled(site.gates.size, none),
+    silent_since: List.filled(site.gates.size, none),
   }
 
   with Control = take start {
@@ -78,7 +81,7 @@ pub fn close_gates(site: Site, water: Water) -> Outcome {
       invariant is_latest_plan(watch.plan)
 
       movers = planner.next_stage(watch.known)
-      if movers.is_empty() and not is_worth_waiting(water) { break }
+      if movers.is_empty() and not watch.is_worth_waiting(drill_clock.now()) { break }
       drill_clock.together(
         movers.size,
         task => move_gate(movers[task], site.patience_seconds),
@@ -118,8 +121,11 @@ spec fn is_latest_plan(openings: [Cm]) -> Bool {
     or (last announce(plan) returned _ and plan == openings)
 }
 
-fn is_worth_waiting(water: Water) -> Bool {
-  drill_clock.now() < water.arrives_at_second and not Control.unreported_gates().is_empty()
+fn Watch.is_worth_waiting(self, now: Size) -> Bool {
+  @silent_since.any(since => {
+    since is some(second)
+      and (now < @water.arrives_at_second or now < second + @known.site.sensor_wait_seconds)
+  })
 }
 
 // Keeps watch until the stage ends, or for one second if no gate is moving.
@@ -130,6 +136,7 @@ fn Watch.keep(edit self) {
     @known = Control.snapshot()
     @replan()
     @note_closed_gates()
+    @note_silent_sensors(drill_clock.now())
     if drill_clock.now() == @water.arrives_at_second {
       @open_to_water = Control.spans()
       Timeline.record(:water_arrived)
@@ -142,6 +149,17 @@ fn Watch.keep(edit self) {
 fn Watch.note_closed_gates(edit self) {
   for gate, span in Control.spans() {
     if span.high == 0 and @closed_at[gate] is none { @closed_at[gate] = drill_clock.now() }
+  }
+}
+
+// The watch has the last turn in each second, so it sees a sensor fall silent in that same second.
+fn Watch.note_silent_sensors(edit self, now: Size) {
+  for gate, state in @known.gates {
+    @silent_since[gate] = if state.phase is :unreported {
+      @silent_since[gate] else now
+    } else {
+      none
+    }
   }
 }
 

@@ -179,9 +179,42 @@ test "a gate that has reported that it's shut still counts as shut when its sens
   expect outcome.spans[0] == Span { low: 0, high: 0 } and incidents().is_empty()
 }
 
-test "once the water has arrived, a silent sensor isn't waited for" {
-  outcome = run(drill_with(site_with([100]), [silence("G1", 44, 50)], arrives_at_second: 30))
+// Runs a drill in which the water arrives at second 30, and the second stage begins at second 22.
+// A sensor that fails during that stage is missed at second 49.
+fn run_late(openings: [Cm], sensor_wait_seconds: Int, faults: List<Fault>) -> Run {
+  site = Site { ..site_with(openings), sensor_wait_seconds }
+  run(drill_with(site, faults, arrives_at_second: 30))
+}
+
+test "with a wait of 0, a silent sensor isn't waited for once the water has arrived" {
+  outcome = run_late([100], 0, [silence("G1", 44, 50)])
   expect outcome.seconds == 49 and outcome.spans == [Span { low: 60, high: 80 }]
+}
+
+test "a sensor that never comes back gets its whole wait, and its gate may still be anywhere" {
+  wait = each(1, 300, 86_400)
+  outcome = run_late([40], wait, [silence("G1", 42)])
+  expect outcome.seconds == 49 + wait and outcome.spans == [Span { low: 0, high: 20 }]
+}
+
+test "a sensor that's back in the last second of its wait is heard" {
+  expect run_late([60], 10, [silence("G1", 42, 59)]).spans == [Span { low: 0, high: 0 }]
+  expect incidents().last() == (59, :heard_again(0, 20))
+}
+
+// G1 is missed at second 49, heard at 55, and missed again at 82.
+test "a sensor that falls silent again gets a whole new wait" {
+  expect run_late([60], 100, [silence("G1", 42, 55), silence("G1", 56)]).seconds == 182
+}
+
+// G1 is missed at second 27 and G2, which G1 then holds at 70 cm, at second 44.
+test "a sensor is listened for after its own wait, while another's goes on" {
+  _ = run_late([100, 100], 20, [silence("G1", 0, 60), silence("G2", 30)])
+  expect incidents().has((60, :heard_again(0, 80)))
+}
+
+test "the wait of a sensor that has come back doesn't keep the drill going" {
+  expect run_late([100, 100], 20, [silence("G1", 0), silence("G2", 30, 50)]).seconds == 50
 }
 
 fn plans() -> List<List<Cm>> {
