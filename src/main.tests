@@ -107,6 +107,19 @@ test "a gate that closed without saying so isn't reported as closed" with scenar
   })
 }
 
+// East is missed at 0:58.
+test "a drill that ends with a sensor silent says so once, with or without --verbose"
+    with scenarios {
+  drill_file = two_gates_with(`{"type": "silence", "gate": "East", "from_second": 50}`)
+  with_tool(() => {
+    printed = run_command(each("-", "- --verbose"), input: drill_file).stdout
+    expect printed.contains(
+      "  2:00  The water arrives.\n  5:58  The wait for silent sensors is over.\n\n"
+    )
+    expect printed.count("The wait") == 1
+  })
+}
+
 test "--speed prints the same timeline, as it happens" with scenarios {
   with_tool(() => {
     process = start_command("drill.json --speed 2")

@@ -30,6 +30,7 @@ fn expected_line(entry: Entry) -> Text {
     :replanned(plan) => "New plan, to: {plan.map(cm => "{cm}").join(" ")}"
     :stage_ended(number, spans) => "Stage {number} done: {columns(spans)}"
     :water_arrived => "The water arrives."
+    :wait_over => "The wait for silent sensors is over."
   }
 
   "{clock_text(entry.second)} {words}"

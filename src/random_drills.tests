@@ -112,7 +112,7 @@ fn Onlooker.see(edit self, entry: Entry) {
       expect plan == @best_plan() and plan != @plan
       @plan = plan
     }
-    :forecast(_) | :water_arrived => {}
+    :forecast(_) | :water_arrived | :wait_over => {}
   }
 
   expect covers(@spans(), entry.real_cm)
@@ -233,11 +233,21 @@ fn check_timeline_and_ending(sketch: DrillSketch, trial: Trial) {
   onlooker.wait(second, max(trial.ended_at, sketch.water_second) + 1)
   expect not any earlier in second..trial.ended_at { onlooker.is_over(earlier) }
   expect onlooker.is_over(trial.ended_at)
+  check_last_line(trial, onlooker.gates.any(gate => gate.is_silent))
   expect trial.outcome.barrier.spans() == onlooker.spans()
   expect onlooker.plan == onlooker.best_ending()
   for at, gate in onlooker.gates {
     expect onlooker.plan[at]
       == if gate.is_silent { gate.span.high } else { trial.real.openings_cm[at] }
+  }
+}
+
+fn check_last_line(trial: Trial, ends_silent: Bool) {
+  expect trial.entries.count(entry => entry.event is :wait_over) == if ends_silent { 1 } else { 0 }
+  if ends_silent {
+    expect trial.entries.last() is some(last)
+      and last.event is :wait_over
+      and last.second == trial.ended_at
   }
 }
 

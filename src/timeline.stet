@@ -16,6 +16,7 @@ pub type Event =
   | replanned(lowest_openings: List<Cm>)
   | stage_ended(number: Int, openings: List<Span>)
   | water_arrived
+  | wait_over
 
 pub port Timeline {
   record(take event: Event)
@@ -46,6 +47,7 @@ fn Printer.describe(self, event: Event) -> Text {
     :forecast(water) => "Water at {water.level_cm} cm is due at {drill_clock.minutes_and_seconds(water.arrives_at_second)}."
     :began(openings) => @row("Openings, cm:", openings)
     :water_arrived => "The water arrives."
+    :wait_over => "The wait for silent sensors is over."
     :ordered(gate, role, from, to) =>
       "{@names[gate]} is ordered from {from} to {to} cm on its {role.name} drive."
     :arrived(gate, opening) => "{@names[gate]} reports {opening} cm."

@@ -97,6 +97,7 @@ pub fn close_gates(site: Site, water: Water) -> Outcome {
       proof planner.orders_end_at_the_plan(watch.known)
     }
 
+    if not Control.unreported_gates().is_empty() { Timeline.record(:wait_over) }
     Outcome {
       barrier: watch.known,
       open_to_water: watch.open_to_water else Control.spans(),
