@@ -52,7 +52,7 @@ data Observed {
   role: Role = :main,
   motor_on_since: Int? = none,
   is_silent: Bool = false,
-  wait_ends_at: Int = 0,  // for the last time that its sensor was missed
+  missed_at: Int = 0,  // the second of its latest "sensor is silent" line
   is_given_up: Bool = false,
 }
 
@@ -101,7 +101,7 @@ fn Onlooker.see(edit self, entry: Entry) {
     :went_silent(gate, span) => {
       expect span == @gates[gate].span and @sketch.gates[gate].is_silent_at(entry.second)
       @gates[gate].is_silent = true
-      @gates[gate].wait_ends_at = entry.second + @sketch.sensor_wait_seconds
+      @gates[gate].missed_at = entry.second
     }
     :heard_again(gate, opening) => {
       expect opening == entry.real_cm[gate] and not @sketch.gates[gate].is_silent_at(entry.second)
@@ -197,7 +197,8 @@ fn Onlooker.wait(self, from: Int, until: Int) {
 fn Onlooker.is_over(self, second: Int) -> Bool {
   is_moving = @gates.any(gate => gate.motor_on_since is not none)
   silent = @gates.filter(gate => gate.is_silent)
-  has_waited = second >= @sketch.water_second and silent.all(gate => second >= gate.wait_ends_at)
+  has_waited = second >= @sketch.water_second
+    and silent.all(gate => second - gate.missed_at >= @sketch.sensor_wait_seconds)
   not is_moving and (silent.is_empty() or has_waited) and @longest_movements_first().is_empty()
 }
 
@@ -237,6 +238,7 @@ fn check_timeline_and_ending(sketch: DrillSketch, trial: Trial) {
   expect trial.outcome.barrier.spans() == onlooker.spans()
   expect onlooker.plan == onlooker.best_ending()
   for at, gate in onlooker.gates {
+    expect trial.outcome.silent_since[at] == if gate.is_silent { gate.missed_at } else { none }
     expect onlooker.plan[at]
       == if gate.is_silent { gate.span.high } else { trial.real.openings_cm[at] }
   }

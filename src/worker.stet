@@ -5,7 +5,7 @@ import ./drill { Water }
 import ./drill_clock
 import ./gates { Gates }
 import ./planner
-import ./site { Cm, Site }
+import ./site { Cm, Site, WaitSeconds }
 import ./timeline { Timeline }
 
 shared port Control = Barrier {
@@ -23,6 +23,7 @@ pub data Outcome {
   barrier: Barrier,           // what's known about the gates in the end
   open_to_water: List<Span>,  // their openings when the water arrives
   closed_at: List<Size?>,     // the second at which each one reported that it was closed
+  silent_since: List<Size?>,  // for each sensor that's still silent, the second that its wait began
 } where open_to_water.size == barrier.gates.size and agrees_on_closed(barrier, closed_at)
 
 fn agrees_on_closed(known: Barrier, closed_at: [Size?]) -> Bool {
@@ -33,10 +34,11 @@ fn agrees_on_closed(known: Barrier, closed_at: [Size?]) -> Bool {
 // What the task that keeps watch has seen so far, and the plan that it last announced.
 type Watch {
   water: Water,
+  sensor_wait_seconds: WaitSeconds,
   known: Barrier,
   plan: List<Cm>,
   closed_at: List<Size?>,
-  silent_since: List<Size?>,  // for each sensor that's silent now, the second that its wait began
+  silent_since: List<Size?>,
   open_to_water: List<Span>? = none,
 }
 
@@ -56,10 +58,21 @@ pub fn close_gates(site: Site, water: Water) -> Outcome {
   claim planner.is_settled(result.barrier)
   claim is_latest_plan(planner.widest_openings(result.barrier))
 
+  // It never ends with a sensor silent before the water has arrived and that sensor has had its
+  // whole wait.
+  claim every gate, state in result.barrier.gates {
+    state.phase is not :unreported
+      or (last Watch.is_worth_waiting(_, ended_at) returned _
+        and result.silent_since.get(gate) is some(some(since))
+        and ended_at >= water.arrives_at_second
+        and ended_at - since >= site.sensor_wait_seconds)
+  }
+
   start = Barrier(site)
   proof planner.sound_gates_all_close(start)
   var watch = Watch {
     water,
+    sensor_wait_seconds: site.sensor_wait_seconds,
     known: start,
     plan: List.filled(site.gates.size, 0),
     closed_at: List.filled(site.gates.size, none),
@@ -102,6 +115,7 @@ pub fn close_gates(site: Site, water: Water) -> Outcome {
       barrier: watch.known,
       open_to_water: watch.open_to_water else Control.spans(),
       closed_at: watch.closed_at,
+      silent_since: watch.silent_since,
     }
   }
 }
@@ -123,9 +137,16 @@ spec fn is_latest_plan(openings: [Cm]) -> Bool {
 }
 
 fn Watch.is_worth_waiting(self, now: Size) -> Bool {
+  // It stops being so as soon as the water has arrived and every wait is over.
+  claim if result {
+    any since in @silent_since {
+      since is some(second) and now < max(@water.arrives_at_second, second + @sensor_wait_seconds)
+    }
+  }
+
   @silent_since.any(since => {
     since is some(second)
-      and (now < @water.arrives_at_second or now < second + @known.site.sensor_wait_seconds)
+      and (now < @water.arrives_at_second or now < second + @sensor_wait_seconds)
   })
 }
 
@@ -155,6 +176,16 @@ fn Watch.note_closed_gates(edit self) {
 
 // The watch has the last turn in each second, so it sees a sensor fall silent in that same second.
 fn Watch.note_silent_sensors(edit self, now: Size) {
+  // A wait begins when a sensor is first missed, isn't put off while it stays silent, and is
+  // forgotten when it reports.
+  claim every gate, state in @known.gates {
+    @silent_since[gate] == match (state.phase, (old @silent_since)[gate]) {
+      (:unreported, none) => some(now)
+      (:unreported, since) => since
+      else => none
+    }
+  }
+
   for gate, state in @known.gates {
     @silent_since[gate] = if state.phase is :unreported {
       @silent_since[gate] else now
