@@ -3,14 +3,16 @@
 set -eu
 
 # Runs a day's drill, in which each gate has a fault for every number from 1 to $1. $2 is the rest
-# of that fault, with & for the number, and $3 is the state that every gate has to end in.
+# of that fault, with & for the number, and $3 is the state that every gate has to end in. A sensor
+# has the longest wait that a file may give.
 expect_quick_drill() {
   drive='{"cm_per_minute": 60, "start_kw": 50, "start_seconds": 2, "run_kw": 20}'
   gates=$(seq 1000 | sed "s/.*/{\"name\": \"G&\", \"opening_cm\": 1000, \"main\": $drive}/" | paste -sd,)
   faults=$(for gate in $(seq 1000); do seq "$1" | sed "s/.*/{\"gate\": \"G$gate\", $2}/"; done | paste -sd,)
   cat > drill.json <<END
 {"water": {"level_cm": 300, "arrives_at_second": 86400},
- "barrier": {"available_kw": 50000, "max_difference_cm": 30, "step_cm": 1, "gates": [$gates]},
+ "barrier": {"available_kw": 50000, "max_difference_cm": 30, "step_cm": 1,
+             "sensor_wait_seconds": 86400, "gates": [$gates]},
  "faults": [$faults]}
 END
 
@@ -21,4 +23,5 @@ END
 }
 
 expect_quick_drill 10 '"type": "silence", "from_second": &' 'sensor silent, really at 999 cm'
+grep -qx '1440:08  The wait for silent sensors is over.' out || { echo "expected a day's wait from 0:08"; exit 1; }
 expect_quick_drill 50 '"type": "jam", "drive": "main", "at_cm": &' stuck
