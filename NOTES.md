@@ -32,11 +32,6 @@ None.
   the stage began. A smaller motor may start ahead of one that doesn't fit.
 - A gate that falls short of its order has stuck. Its backup drive is tried from the next stage, and
   is then kept for the rest of the drill. A gate that's given up isn't tried again.
-- A sensor's wait begins in the second of its "sensor is silent" line, and is over
-  `sensor_wait_seconds` later. Each new such line begins a whole new wait for that sensor.
-- If no gate is moving or can move, and a sensor is silent, the drill ends in the first second in
-  which the water has arrived and the wait is over for every sensor that's still silent. Its timeline
-  then ends with "The wait for silent sensors is over."
 - Every silent sensor is listened for in every second of the drill, even after its own wait. One
   that's back in the very second in which the drill would end is heard, and closing goes on.
 - A new plan is announced in the second that it changes, even during a stage, and no order passes it.

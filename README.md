@@ -26,6 +26,16 @@ Times are minutes and seconds. The columns are the gates' openings in centimeter
 most that a silent gate may be open. A new plan says how far down each gate may still go. "Open to
 the water" is the opening when the water arrives, and "Opening left" is the one when the drill ends.
 
+## Waiting for a silent sensor
+A sensor's wait begins in the second of its "sensor is silent" line, and is over
+`sensor_wait_seconds` later. Each new such line begins a whole new wait. When no gate is moving or
+can move, the drill goes on until the water has arrived and the wait is over for every sensor that's
+still silent. If one comes back, closing goes on from its report, but a report that comes after the
+water doesn't change "Open to the water". A drill that ends with a sensor silent says so in the last
+line of its timeline:
+
+      5:49  The wait for silent sensors is over.
+
 ## The drill file
 It's JSON, as in [drills/storm.json](drills/storm.json), and `-` reads it from standard input. All
 numbers are whole.
@@ -37,6 +47,7 @@ numbers are whole.
 | `barrier.max_difference_cm` | How far apart neighboring gates may be |
 | `barrier.step_cm` | The longest movement in one order |
 | `barrier.patience_seconds` | How late a gate may be before its motor is stopped. 5 if left out |
+| `barrier.sensor_wait_seconds` | How long a silent sensor is waited for, even after the water has arrived. From 0 to 86,400, and 300 if left out |
 | `barrier.gates` | The row, in order. Each has a `name`, an `opening_cm` (0 is closed) and a `main` drive, and may have a `backup` drive and its own `max_difference_to_next_cm` |
 | a drive | It draws `start_kw` for `start_seconds`, and then moves at `cm_per_minute` and draws `run_kw` |
 | `faults` | Optional. Only the simulator is told of them |
@@ -62,14 +73,21 @@ matches the simulated gates is only tested. The numbers are those of the rules i
 5. **The others close as far as they may.** Proved: a drill only ends once no gate can move, and each
    is then where the last plan announced says, or shut if there was none. A silent gate counts as at
    its widest. No safe ending has any gate lower, unless it moves a stuck or silent one. An order for
-   a resting, open gate is only refused if a neighbor or the power rules it out. Only tested: that a
-   drill does end, and that each plan is printed rightly, and before any order that needs it.
+   a resting, open gate is only refused if a neighbor or the power rules it out. Only tested: that each
+   plan is printed rightly, and before any order that needs it.
 6. **The report shows no gate as more closed than it is.** Proved, given the worker's results: each
    gate's row has the whole range that it may be in, at both times, and its pair's own limit. No gate
    is called closed, and nor is the barrier, while it may be open. A drill that runs exits with 0 just
    if every gate is shut, and was by the time that the water arrived. Only tested: noting the openings
    as the water arrives and the second at which each gate closes, the measured gaps and load, the
    table's headings and layout, and the verdict's wording and numbers.
+7. **A silent sensor gets its whole wait.** Proved: if a drill ends with a sensor silent, then by the
+   worker's last look at the time, the water has arrived and the site's whole wait has passed since
+   the second that was noted for that sensor. Only tested: that those two seconds are the drill's
+   last and that of the sensor's latest "sensor is silent" line, and the timeline's last line.
+8. **A drill ends.** Proved: the worker finds nothing left to wait for once the water has arrived and
+   every noted wait is over, and noting a sensor that's still silent doesn't put its wait off. Only
+   tested: that a drill does end, and in the first second that it may.
 
 Also proved: a drill that's accepted begins with its neighbors close enough, and has the power to
 start each drive. The limits that the worker keeps to are the ones that were read from the file.
@@ -80,6 +98,6 @@ movement, every motor is off when a stage ends, and just the gates that are shut
 
 Besides examples, the tests run generated drills of up to six gates, with up to three jams to a drive
 and three silences to a sensor. Each event is checked against the rules and the real openings, each
-plan, ending and turn for power against a slow model, the simulator's measurements against another,
-and what the command prints against what happened. How soon a jam is noticed and `--speed` are only
-tested by examples.
+plan, ending, last second and turn for power against a slow model, the simulator's measurements
+against another, and what the command prints against what happened. How soon a jam is noticed,
+`--speed` and waits of over 300 seconds are only tested by examples.
