@@ -4,6 +4,8 @@
 None.
 
 ## Rules that must always hold
+Rules 1 to 8 hold both in stages and when rolling.
+
 1. No order could put neighboring gates further apart than is allowed, even if one of them stops.
 2. A gate with a silent sensor is taken to be anywhere along its last ordered movement, and is never
    called closed, however long it has been waited for.
@@ -14,6 +16,9 @@ None.
 7. A drill never ends with a sensor silent before the water has arrived and that sensor has had its
    whole wait.
 8. A drill ends, even if a sensor never comes back.
+9. In a rolling drill, no second ends with a ready gate waiting whose motor could start on the power
+   that's left.
+10. If a drill ends with no sensor silent both ways, it leaves each gate at the same opening both ways.
 
 ## Other rules
 - All the gates share one sill, so their difference in height is their difference in opening. They're
@@ -28,10 +33,15 @@ None.
 - Closing goes on after the water arrives.
 - The predicted level is only shown.
 - A stage ends when all its motors are off, so the slowest movement sets its length.
-- Power is offered in the second that it comes free, first to the movements that were longest when
-  the stage began. A smaller motor may start ahead of one that doesn't fit.
-- A gate that falls short of its order has stuck. Its backup drive is tried from the next stage, and
-  is then kept for the rest of the drill. A gate that's given up isn't tried again.
+- In a stage, power is offered in the second that it comes free, first to the movements that were
+  longest when the stage began. A smaller motor may start ahead of one that doesn't fit.
+- A gate that falls short of its order has stuck. Its backup drive is tried from the next stage, or
+  from that same second when rolling, and is then kept for the rest of the drill. A gate that's given
+  up isn't tried again.
+- In each second of a rolling drill, things happen and are printed in this order: movements end, in
+  the order in which their motors started; sensors that are back are heard, in row order; a new plan
+  is announced; the water arrives; orders are given; the openings are shown; and the wait for silent
+  sensors is declared over.
 - Every silent sensor is listened for in every second of the drill, even after its own wait. One
   that's back in the very second in which the drill would end is heard, and closing goes on.
 - A new plan is announced in the second that it changes, even during a stage, and no order passes it.
