@@ -11,6 +11,8 @@ pub shared port DrillClock = Turns {
   task_count,
   begin,
   current,
+  is_supervised,
+  lend_turn,
   end_turn,
   next_second,
 }
@@ -23,14 +25,15 @@ pub data Pace { speed: Speed, began_at: MonotonicTime }
 pub type Turns {
   pace: Pace?,  // none to run as fast as possible
   second: Size = 0,
-  due: Deque<Int> = Deque(),  // the task whose turn it is, and then the rest of this second's
-  early: List<Int> = [],      // the tasks that are waiting for the next second
-  late: List<Int> = [],       // and those that will go after them in it
-  supervisor: Int = 0,
+  due: Deque<Int> = Deque(),      // the task whose turn it is, and then the rest of this second's
+  early: List<Int> = [],          // the tasks that are waiting for the next second
+  late: List<Int> = [],           // and those that will go after them in it
+  standing_by: Set<Int> = Set(),  // the tasks that get no turn until they're called
+  supervisor: Int? = none,        // none once it has ended
 }
 
-// When a task wants its turn in the next second.
-type NextTurn = early | late | finished
+// When a task wants its next turn. An early or a late one is in the next second.
+type NextTurn = early | late | when_called | finished
 
 pub fn Turns.new(pace: Pace? = none) -> Turns { Turns { pace } }
 
@@ -42,6 +45,7 @@ fn Turns.next_second_at(self) -> MonotonicTime? {
   pace.began_at + Duration.from_seconds(@second + 1) / pace.speed
 }
 
+// This leaves out the tasks that are standing by.
 fn Turns.task_count(self) -> Size { @due.size + @early.size + @late.size }
 
 // Lines up `count` tasks, and then their supervisor.
@@ -54,12 +58,28 @@ fn Turns.begin(edit self, count: Size) {
 
 fn Turns.current(self) -> Int? { @due.first() }
 
+fn Turns.is_supervised(self) -> Bool { @supervisor is not none }
+
+// Puts a task that's standing by ahead of the current one, and returns the current one's number.
+fn Turns.lend_turn(edit self, task: Int) -> Int {
+  lender = @current() else panic("only a task that has the turn can lend it")
+  if not @standing_by.swap_remove(task) { panic("only a task that's standing by can be called") }
+  @due.push_front(task)
+  lender
+}
+
 // Ends the current task's turn, and returns its number.
 fn Turns.end_turn(edit self, next: NextTurn) -> Int {
   task = @due.pop_front() else panic("only a task that has the turn can end it")
   match next {
     :early if task != @supervisor => @early.push(task)
     :early | :late => @late.push(task)
+    :when_called => _ = @standing_by.add(task)
+    :finished if task == @supervisor => {
+      @supervisor = none
+      for idle in @standing_by { @due.push_back(idle) }
+      @standing_by.clear()
+    }
     :finished => {}
   }
 
@@ -94,7 +114,7 @@ fn take_part(task: Int, work: fn()) {
   hand_over()
 }
 
-// Returns whether all the other tasks that were started with this one have ended.
+// Returns whether all the other tasks that were started with this one have ended or stand by.
 pub fn is_alone() -> Bool { DrillClock.task_count() == 1 }
 
 // Waits for the next second. Only a task that `together` started may call this.
@@ -102,6 +122,20 @@ pub fn tick() { wait_for_next_turn(:early) }
 
 // Like `tick`, but this task then goes after those that called `tick`, and so sees what they did.
 pub fn tick_late() { wait_for_next_turn(:late) }
+
+// Takes no more turns until this task is called. Returns false if the supervisor has ended instead.
+pub fn stand_by() -> Bool {
+  if DrillClock.is_supervised() { wait_for_next_turn(:when_called) }
+  DrillClock.is_supervised()
+}
+
+// Gives a task that's standing by a turn at once, and returns when that turn is over, in the same
+// second. In later seconds, tasks that go on to `tick` keep the order in which they were called.
+pub fn call(task: Int) {
+  caller = DrillClock.lend_turn(task)
+  hand_over()
+  wait_for_turn(caller)
+}
 
 fn wait_for_next_turn(next: NextTurn) {
   task = DrillClock.end_turn(next)

@@ -81,4 +81,46 @@ test "one group of tasks begins when the one before it ended" {
   expect now() == 5
 }
 
+test "a task that's called runs at once, and then in the order of the calls, however it's scheduled" {
+  simulate(
+    only: [],
+    () => together(
+      4,
+      task => while stand_by() {
+        Diary.add(now(), task)
+        tick()
+        Diary.add(now(), task)
+      },
+      () => {
+        for task in [2, 0] { call(task) }
+        Diary.add(now(), 4)
+        tick()
+        for task in [1, 2] { call(task) }
+        tick()
+      },
+    ),
+  )
+
+  expect Diary.all() == [(0, 2), (0, 0), (0, 4), (1, 2), (1, 0), (1, 1), (1, 2), (2, 1), (2, 2)]
+  expect now() == 2
+}
+
+test "a called task's sleep lasts exactly its seconds, even if the supervisor ends first" (
+  naps: Naps,
+) {
+  together(
+    naps.size,
+    task => while stand_by() {
+      sleep(naps[task])
+      Diary.add(now(), task)
+    },
+    () => for task in 0..naps.size {
+      call(task)
+      tick()
+    },
+  )
+
+  expect Diary.all() == List.filled_by(naps.size, task => (task + naps[task], Int(task))).sorted()
+}
+
 expect [0, 65, 3660].map(second => minutes_and_seconds(second)) == ["0:00", "1:05", "61:00"]
