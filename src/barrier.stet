@@ -88,6 +88,9 @@ pub fn Barrier.state(self, gate: Size) -> GateState { @gates[gate] }
 
 pub fn Barrier.spans(self) -> List<Span> { @gates.map(gate => gate.span) }
 
+// Returns the power that isn't set aside for any motor.
+pub fn Barrier.free_kw(self) -> Int { @site.available_kw - @load_kw }
+
 // Returns whether every motor is off.
 pub fn Barrier.is_still(self) -> Bool { @gates.all(gate => gate.phase is not :starting | :running) }
 

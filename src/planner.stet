@@ -1,5 +1,5 @@
-// Decides which gates move in each stage, and how far they can go in the end. Nothing here can make
-// an unsafe order, since the barrier module chooses each target as the motor starts.
+// Decides which gates move next, and how far they can go in the end. Nothing here can make an
+// unsafe order, since the barrier module chooses each target as the motor starts.
 import ./barrier { Barrier, GateState }
 import ./site { Cm }
 
@@ -14,18 +14,42 @@ pub fn next_stage(barrier: Barrier) -> List<Size> {
     gate < barrier.gates.size and barrier.next_target(gate) is not none
   }
 
-  var movers = List<Size>()
+  ready_gates(barrier).sorted_by(gate => -seconds_needed(barrier, gate))
+}
+
+// Returns the gates that can move now if they get the power, in row order.
+pub fn ready_gates(barrier: Barrier) -> List<Size> {
+  var ready = List<Size>()
   for gate in 0..barrier.gates.size {
-    if barrier.next_target(gate) is not none { movers.push(gate) }
+    if barrier.next_target(gate) is not none { ready.push(gate) }
   }
 
-  movers.sorted_by(gate => -seconds_needed(barrier, gate))
+  ready
 }
 
 fn seconds_needed(barrier: Barrier, gate: Size) -> Int {
   target = barrier.next_target(gate) else panic("only a gate that can move is in a stage")
-  state = barrier.gates[gate]
-  state.drive.seconds_to_travel(state.span.high - target)
+  seconds_to_reach(barrier.gates[gate], target)
+}
+
+fn seconds_to_reach(state: GateState, opening: Cm) -> Int {
+  state.drive.seconds_to_travel(state.span.high - opening)
+}
+
+// Returns the gates that a rolling closure starts now, in order. Power is offered first to those
+// that need the longest to reach the plan, and one whose motor doesn't fit is passed over.
+pub fn next_starts(barrier: Barrier, plan: [Cm]) -> List<Size> {
+  queue = ready_gates(barrier).sorted_by(gate => -seconds_to_reach(barrier.gates[gate], plan[gate]))
+  var starts = List<Size>(), free_kw = barrier.free_kw()
+  for gate in queue {
+    start_kw = barrier.gates[gate].drive.start_kw
+    if start_kw <= free_kw {
+      starts.push(gate)
+      free_kw -= start_kw
+    }
+  }
+
+  starts
 }
 
 // Returns how far down each gate may still go, given the gates that are stuck or silent.
