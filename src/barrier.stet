@@ -80,7 +80,7 @@ pub fn Barrier.new(site: Site) -> Barrier {
   Barrier { site, gates }
 }
 
-pub fn exactly(opening: Cm) -> Span { Span { low: opening, high: opening } }
+fn exactly(opening: Cm) -> Span { Span { low: opening, high: opening } }
 
 pub fn Barrier.snapshot(self) -> Barrier { self }
 

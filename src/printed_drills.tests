@@ -5,19 +5,26 @@ import server/scenarios { run_command }
 import ./barrier { Span }
 import ./main
 import ./sketches { DrillSketch, Entry, Trial }
+import ./timeline { Column }
 
 fn clock_text(second: Int) -> Text { "{second / 60}:{second % 60 / 10}{second % 10}" }
 
 fn unpadded(line: Str) -> Text { line.words().list().join(" ") }
 
-fn columns(spans: [Span]) -> Text {
-  spans.map(span => "{span.high}" + if span.low < span.high { "?" } else { "" }).join(" ")
+fn columns(openings: [Column]) -> Text {
+  cells: List<Text> = openings.map(column => match column.mark {
+    :exact => "{column.widest_cm}"
+    :moving => "{column.widest_cm}v"
+    :silent => "{column.widest_cm}?"
+  })
+
+  cells.join(" ")
 }
 
 fn expected_line(entry: Entry) -> Text {
   words: Text = match entry.event {
     :forecast(water) => "Water at 300 cm is due at {clock_text(water.arrives_at_second)}."
-    :began(spans) => "Openings, cm: {columns(spans)}"
+    :openings(openings) => "Openings, cm: {columns(openings)}"
     :ordered(gate, role, from, to) =>
       "G{gate} is ordered from {from} to {to} cm on its {role.name} drive."
     :arrived(gate, cm) => "G{gate} reports {cm} cm."
@@ -28,7 +35,7 @@ fn expected_line(entry: Entry) -> Text {
       "G{gate}'s sensor is silent. It may be anywhere from {span.low} to {span.high} cm."
     :heard_again(gate, cm) => "G{gate}'s sensor is back, and reports {cm} cm."
     :replanned(plan) => "New plan, to: {plan.map(cm => "{cm}").join(" ")}"
-    :stage_ended(number, spans) => "Stage {number} done: {columns(spans)}"
+    :stage_ended(number, openings) => "Stage {number} done: {columns(openings)}"
     :water_arrived => "The water arrives."
     :wait_over => "The wait for silent sensors is over."
   }

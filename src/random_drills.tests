@@ -2,10 +2,18 @@
 import ./barrier { Phase, Span }
 import ./site { Cm, Drive, Role, Site }
 import ./sketches { DrillSketch, Entry, Trial }
+import ./timeline { Column }
 
 fn covers(spans: [Span], openings: [Cm]) -> Bool {
   spans.size == openings.size
     and every gate, span in spans { span.low <= openings[gate] <= span.high }
+}
+
+fn shows_truly(columns: [Column], openings: [Cm]) -> Bool {
+  columns.size == openings.size and every gate, column in columns {
+    openings[gate] == column.widest_cm
+      or (column.mark is not :exact and openings[gate] < column.widest_cm)
+  }
 }
 
 // Runs a drill, and checks the rules that hold whatever goes wrong.
@@ -14,7 +22,9 @@ fn run_safely(sketch: DrillSketch) -> Trial {
   expect trial.real.peak_kw <= sketch.drill().barrier.available_kw
   for left, widest in trial.real.widest_differences_cm { expect widest <= sketch.allowed_cm(left) }
   for entry in trial.entries {
-    if entry.event is :stage_ended(_, spans) { expect covers(spans, entry.real_cm) }
+    if entry.event is :openings(columns) | :stage_ended(_, columns) {
+      expect shows_truly(columns, entry.real_cm)
+    }
   }
 
   expect covers(trial.outcome.barrier.spans(), trial.real.openings_cm)
@@ -107,7 +117,7 @@ fn Onlooker.see(edit self, entry: Entry) {
       expect opening == entry.real_cm[gate] and not @sketch.gates[gate].is_silent_at(entry.second)
       @gates[gate].is_silent = false
     }
-    :began(spans) | :stage_ended(_, spans) => expect spans == @spans()
+    :openings(columns) | :stage_ended(_, columns) => expect columns == @columns()
     :replanned(plan) => {
       expect plan == @best_plan() and plan != @plan
       @plan = plan
@@ -203,6 +213,19 @@ fn Onlooker.is_over(self, second: Int) -> Bool {
 }
 
 fn Onlooker.spans(self) -> List<Span> { @gates.map(gate => gate.span) }
+
+fn Onlooker.columns(self) -> List<Column> {
+  @gates.map(gate => Column {
+    widest_cm: gate.span.high,
+    mark: if gate.motor_on_since is not none {
+      :moving
+    } else if gate.is_silent {
+      :silent
+    } else {
+      :exact
+    },
+  })
+}
 
 // A plan can't know about the jams that haven't been met yet.
 fn Onlooker.best_plan(self) -> List<Cm> {

@@ -1,12 +1,32 @@
 // What happens during a drill, and how it's put into words.
-import ./barrier { Span }
+import ./barrier { Barrier, Span }
 import ./drill { Water }
 import ./drill_clock
 import ./site { Cm, Role, Site }
 
+// A gate's column in a line of openings: the widest that it may be open, and why it may be less.
+pub data Column { widest_cm: Cm, mark: Mark = :exact }
+
+pub table Mark | symbol: Str {
+  exact        | " "
+  moving       | "v"
+  silent       | "?"
+}
+
+pub fn columns(known: Barrier) -> List<Column> {
+  known.gates.map(state => Column {
+    widest_cm: state.span.high,
+    mark: match state.phase {
+      :resting | :stuck => :exact
+      :starting | :running => :moving
+      :unreported => :silent
+    },
+  })
+}
+
 pub type Event =
   | forecast(Water)
-  | began(openings: List<Span>)
+  | openings(List<Column>)
   | ordered(gate: Size, role: Role, from: Cm, to: Cm)
   | arrived(gate: Size, opening: Cm)
   | trying_backup(gate: Size, opening: Cm)
@@ -14,7 +34,7 @@ pub type Event =
   | went_silent(gate: Size, span: Span)
   | heard_again(gate: Size, opening: Cm)
   | replanned(lowest_openings: List<Cm>)
-  | stage_ended(number: Int, openings: List<Span>)
+  | stage_ended(number: Int, openings: List<Column>)
   | water_arrived
   | wait_over
 
@@ -45,7 +65,7 @@ pub Printer is Timeline {
 fn Printer.describe(self, event: Event) -> Text {
   match event {
     :forecast(water) => "Water at {water.level_cm} cm is due at {drill_clock.minutes_and_seconds(water.arrives_at_second)}."
-    :began(openings) => @row("Openings, cm:", openings)
+    :openings(openings) => @row("Openings, cm:", openings)
     :water_arrived => "The water arrives."
     :wait_over => "The wait for silent sensors is over."
     :ordered(gate, role, from, to) =>
@@ -62,17 +82,15 @@ fn Printer.describe(self, event: Event) -> Text {
     :heard_again(gate, opening) => "{@names[gate]}'s sensor is back, and reports {opening} cm."
     :stage_ended(number, openings) => @row("Stage {number} done:", openings)
     :replanned(lowest_openings) =>
-      @row("New plan, to:", lowest_openings.map(opening => barrier.exactly(opening)))
+      @row("New plan, to:", lowest_openings.map(widest_cm => Column { widest_cm }))
   }
 }
 
-// A line with a column for each gate. If a gate's position isn't known, this shows the widest that
-// it may be open, and a question mark.
-fn Printer.row(self, title: Str, openings: [Span]) -> Text {
+fn Printer.row(self, title: Str, openings: [Column]) -> Text {
   var line = title.pad_end(15)
-  for span in openings {
-    line.add("{span.high}".pad_start(@column_width))
-    line.add(if span.low == span.high { " " } else { "?" })
+  for column in openings {
+    line.add("{column.widest_cm}".pad_start(@column_width))
+    line.add(column.mark.symbol)
   }
 
   line.trim_end()

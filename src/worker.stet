@@ -83,7 +83,7 @@ pub fn close_gates(site: Site, water: Water) -> Outcome {
     var stage = 0
     watch.note_closed_gates()
     Timeline.record(:forecast(water))
-    Timeline.record(:began(Control.spans()))
+    Timeline.record(:openings(timeline.columns(Control.snapshot())))
 
     loop {
       invariant watch.known.is_still()
@@ -103,7 +103,7 @@ pub fn close_gates(site: Site, water: Water) -> Outcome {
 
       if not movers.is_empty() {
         stage += 1
-        Timeline.record(:stage_ended(stage, Control.spans()))
+        Timeline.record(:stage_ended(stage, timeline.columns(watch.known)))
       }
 
       if not watch.known.is_still() { panic("every motor is off when a stage ends") }
