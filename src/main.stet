@@ -47,7 +47,7 @@ fn run(exercise: Drill, shows_movements: Bool) -> u8 {
 
   printer = Printer(exercise.barrier, shows_movements)
   with Gates, Instruments = Simulator(exercise), Timeline = printer {
-    outcome = worker.close_gates(exercise.barrier, exercise.water)
+    outcome = worker.close_gates(exercise.barrier, exercise.water, :staged)
     Console.print("\n{report.text(exercise, outcome, Instruments.measurements())}")
     verdict = report.verdict(outcome.closed_at, exercise.water.arrives_at_second)
     if verdict is :in_time(_) { 0 } else { 1 }

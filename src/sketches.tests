@@ -194,7 +194,7 @@ pub fn DrillSketch.run(self) -> Trial {
   with DrillClock = Turns() {
     with Gates, Instruments = Simulator(exercise) {
       with Timeline, Audit = Auditor {} {
-        outcome = worker.close_gates(exercise.barrier, exercise.water)
+        outcome = worker.close_gates(exercise.barrier, exercise.water, :staged)
         Trial {
           outcome,
           real: Instruments.measurements(),

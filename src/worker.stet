@@ -1,12 +1,13 @@
-// Closes the gates in stages. In a stage, every gate that can move has a task of its own, which
-// waits for power, gives one short order and follows the gate's reports. One more task keeps watch.
+// Closes the gates, in stages or rolling. Each gate that moves has a task of its own, which waits
+// for power, gives one short order and follows the gate's reports. One more task keeps watch. In a
+// rolling closure, a gate's task stands by between orders, until the watch calls it.
 import ./barrier { Barrier, GateState, Order, Span }
 import ./drill { Water }
 import ./drill_clock
 import ./gates { Gates }
 import ./planner
 import ./site { Cm, Site, WaitSeconds }
-import ./timeline { Timeline }
+import ./timeline { Column, Timeline }
 
 shared port Control = Barrier {
   snapshot,
@@ -18,6 +19,8 @@ shared port Control = Barrier {
   motor_stopped,
   report,
 }
+
+pub type Closure = staged | rolling
 
 pub data Outcome {
   barrier: Barrier,           // what's known about the gates in the end
@@ -31,7 +34,8 @@ fn agrees_on_closed(known: Barrier, closed_at: [Size?]) -> Bool {
     and every gate, state in known.gates { (closed_at[gate] is not none) == (state.span.high == 0) }
 }
 
-// What the task that keeps watch has seen so far, and the plan that it last announced.
+// What the task that keeps watch has seen so far, and the plan and the openings that it last
+// showed.
 type Watch {
   water: Water,
   sensor_wait_seconds: WaitSeconds,
@@ -40,11 +44,12 @@ type Watch {
   closed_at: List<Size?>,
   silent_since: List<Size?>,
   open_to_water: List<Span>? = none,
+  shown: List<Column> = [],
 }
 
-// Runs stages until no gate can move. A silent sensor is waited for until the water has arrived and
-// its own wait is over.
-pub fn close_gates(site: Site, water: Water) -> Outcome {
+// Gives orders until no gate can move. A silent sensor is waited for until the water has arrived
+// and its own wait is over.
+pub fn close_gates(site: Site, water: Water, closure: Closure) -> Outcome {
   claim never uses Gates.start except [move_gate]
   claim never uses Gates.stop except [move_gate]
   claim never uses Control.motor_running except [move_gate]
@@ -80,34 +85,17 @@ pub fn close_gates(site: Site, water: Water) -> Outcome {
   }
 
   with Control = take start {
-    var stage = 0
     watch.note_closed_gates()
     Timeline.record(:forecast(water))
-    Timeline.record(:openings(timeline.columns(Control.snapshot())))
+    watch.show_openings()
 
-    loop {
-      invariant watch.known.is_still()
-      invariant if planner.is_settled(watch.known) {
-        watch.plan == planner.widest_openings(watch.known)
-      }
-
-      invariant is_latest_plan(watch.plan)
-
-      movers = planner.next_stage(watch.known)
-      if movers.is_empty() and not watch.is_worth_waiting(drill_clock.now()) { break }
-      drill_clock.together(
-        movers.size,
-        task => move_gate(movers[task], site.patience_seconds),
-        () => watch.keep(),
+    match closure {
+      :staged => watch.close_in_stages(site.patience_seconds)
+      :rolling => drill_clock.together(
+        site.gates.size,
+        gate => while drill_clock.stand_by() { move_gate(gate, site.patience_seconds) },
+        () => watch.close_rolling(),
       )
-
-      if not movers.is_empty() {
-        stage += 1
-        Timeline.record(:stage_ended(stage, timeline.columns(watch.known)))
-      }
-
-      if not watch.known.is_still() { panic("every motor is off when a stage ends") }
-      proof planner.orders_end_at_the_plan(watch.known)
     }
 
     if not Control.unreported_gates().is_empty() { Timeline.record(:wait_over) }
@@ -118,6 +106,52 @@ pub fn close_gates(site: Site, water: Water) -> Outcome {
       silent_since: watch.silent_since,
     }
   }
+}
+
+fn Watch.close_in_stages(edit self, patience_seconds: Int) {
+  var stage = 0
+  loop {
+    invariant @known.is_still()
+    invariant if planner.is_settled(@known) { @plan == planner.widest_openings(@known) }
+    invariant is_latest_plan(@plan)
+
+    movers = planner.next_stage(@known)
+    if movers.is_empty() and not @is_worth_waiting(drill_clock.now()) { break }
+    drill_clock.together(
+      movers.size,
+      task => move_gate(movers[task], patience_seconds),
+      () => @keep(),
+    )
+
+    if not movers.is_empty() {
+      stage += 1
+      Timeline.record(:stage_ended(stage, timeline.columns(@known)))
+    }
+
+    if not @known.is_still() { panic("every motor is off when a stage ends") }
+    proof planner.orders_end_at_the_plan(@known)
+  }
+}
+
+// The watch has the last turn in each second, so its orders follow all else that happens in it.
+fn Watch.close_rolling(edit self) {
+  while not @known.is_still()
+      or not planner.ready_gates(@known).is_empty()
+      or @is_worth_waiting(drill_clock.now()) {
+    for gate in planner.next_starts(@known, @plan) { drill_clock.call(gate) }
+    if drill_clock.now() > 0 and drill_clock.now() % 60 == 0 { @show_openings() }
+    @see_next_second()
+  }
+
+  @show_openings()
+}
+
+// Shows the openings, unless that would repeat the last ones shown.
+fn Watch.show_openings(edit self) {
+  columns = timeline.columns(Control.snapshot())
+  if columns == @shown { return }
+  @shown = columns
+  Timeline.record(:openings(columns))
 }
 
 // Works out how far the gates may still go, and announces that if it has changed.
@@ -153,18 +187,21 @@ fn Watch.is_worth_waiting(self, now: Size) -> Bool {
 // Keeps watch until the stage ends, or for one second if no gate is moving.
 fn Watch.keep(edit self) {
   loop {
-    drill_clock.tick()
-    listen_to_silent_sensors()
-    @known = Control.snapshot()
-    @replan()
-    @note_closed_gates()
-    @note_silent_sensors(drill_clock.now())
-    if drill_clock.now() == @water.arrives_at_second {
-      @open_to_water = Control.spans()
-      Timeline.record(:water_arrived)
-    }
-
+    @see_next_second()
     if drill_clock.is_alone() { return }
+  }
+}
+
+fn Watch.see_next_second(edit self) {
+  drill_clock.tick()
+  listen_to_silent_sensors()
+  @known = Control.snapshot()
+  @replan()
+  @note_closed_gates()
+  @note_silent_sensors(drill_clock.now())
+  if drill_clock.now() == @water.arrives_at_second {
+    @open_to_water = Control.spans()
+    Timeline.record(:water_arrived)
   }
 }
 
@@ -264,7 +301,7 @@ fn move_gate(gate: Size, patience_seconds: Int) {
 }
 
 // The gates that are waiting ask in their stage's order, once the moving ones have given back all
-// the power that they will in that second.
+// the power that they will in that second. A rolling closure only calls a gate that has the power.
 fn wait_for_order(gate: Size) -> Order {
   loop {
     match take Control.start(gate) {

@@ -15,9 +15,9 @@ with DrillClock = Turns(), Timeline = Recorder {}
 
 data Run { spans: List<Span>, real: Measurements, seconds: Int }
 
-fn run(exercise: Drill) -> Run {
+fn run(exercise: Drill, closure: Closure = :staged) -> Run {
   with Gates, Instruments = Simulator(exercise) {
-    spans = close_gates(exercise.barrier, exercise.water).barrier.spans()
+    spans = close_gates(exercise.barrier, exercise.water, closure).barrier.spans()
     Run { spans, real: Instruments.measurements(), seconds: drill_clock.now() }
   }
 }
@@ -248,4 +248,38 @@ test "a sensor that comes back during a stage changes the plan before a neighbor
   expect plans() == [[100, 70, 40], [0, 0, 0]]
   expect Timeline.events.has((173, :ordered(1, :main, 80, 60)))
   expect Timeline.events.has((130, :replanned([0, 0, 0])))
+}
+
+test "rolling, the gates' tasks share the power in the same way, however they're scheduled" {
+  exercise = drill_with(site_with([40, 40, 40], available_kw: 70))
+  outcome = simulate(only: [], () => run(exercise, :rolling))
+  expect starts() == [(0, 0), (2, 1), (22, 2), (24, 0), (44, 1), (46, 2)]
+  expect outcome.real
+    == Measurements { openings_cm: [0, 0, 0], widest_differences_cm: [20, 20], peak_kw: 70 }
+}
+
+test "rolling, a sensor that's back frees its gate and its neighbor in that same second" {
+  _ = run(drill_with(site_with([100, 100]), [silence("G1", 10, 200)]), :rolling)
+  expect starts()[..5] == [(0, 0), (0, 1), (22, 1), (200, 0), (200, 1)]
+}
+
+fn openings_shown_at() -> List<Int> {
+  Timeline.events.filter_map(((second, event)) => if event is :openings(_) { second } else { none })
+}
+
+test "rolling, a barrier that's already closed is shown once" {
+  expect run(drill_with(site_with([0, 0])), :rolling).seconds == 0
+  expect openings_shown_at() == [0]
+}
+
+// G1 is ordered to 30 cm at second 0, and to 20 cm on its backup at 70. It shows as 40v at both 60
+// and 120, while G2 is stuck at 50 cm.
+test "rolling, openings that would read the same are left out, even if an order has changed" {
+  var site = site_with([40, 60])
+  site.gates[0].main.start_seconds = 64
+  site.gates[0].backup = site.gates[0].main
+  _ = run(drill_with(site, stuck_at("G2", 50) + [jam("G1", :main, 40)]), :rolling)
+  expect Timeline.events.has((0, :ordered(0, :main, 40, 30)))
+  expect Timeline.events.has((70, :ordered(0, :backup, 40, 20)))
+  expect openings_shown_at() == [0, 60, 154]
 }
