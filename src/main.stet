@@ -1,4 +1,4 @@
-// barrier-drill [--verbose] [--speed N] FILE
+// barrier-drill [--rolling] [--verbose] [--speed N] FILE
 //
 // Runs the drill that a file describes. Exits with 0 if every gate closed in time, with 1 if not,
 // and with 2 if the drill can't be run.
@@ -11,13 +11,14 @@ import ./gates { Gates }
 import ./report
 import ./simulator { Instruments, Simulator }
 import ./timeline { Printer, Timeline }
-import ./worker
+import ./worker { Closure }
 
 const program: Literal = "barrier-drill"
 
 // Practices closing a storm barrier's gates before the water arrives.
 data Options {
   file: cli.FileOrDash,  // the drill, as JSON, or - for standard input
+  rolling: Bool,         // close with no stages, moving each gate as soon as it can
   verbose: Bool,         // show every order and report
   speed: Speed?,         // play the drill at N times real time, and not all at once
 }
@@ -35,7 +36,7 @@ fn read_drill(file: cli.FileOrDash) -> Drill {
 }
 
 // Prints the timeline and the report, and returns the exit code.
-fn run(exercise: Drill, shows_movements: Bool) -> u8 {
+fn run(exercise: Drill, closure: Closure, shows_movements: Bool) -> u8 {
   // It's 0 just if every gate is shut, and said so by the time that the water arrived.
   claim any worker.close_gates(_, _) returned outcome {
     (result == 0) == every gate, state in outcome.barrier.gates {
@@ -47,7 +48,7 @@ fn run(exercise: Drill, shows_movements: Bool) -> u8 {
 
   printer = Printer(exercise.barrier, shows_movements)
   with Gates, Instruments = Simulator(exercise), Timeline = printer {
-    outcome = worker.close_gates(exercise.barrier, exercise.water, :staged)
+    outcome = worker.close_gates(exercise.barrier, exercise.water, closure)
     Console.print("\n{report.text(exercise, outcome, Instruments.measurements())}")
     verdict = report.verdict(outcome.closed_at, exercise.water.arrives_at_second)
     if verdict is :in_time(_) { 0 } else { 1 }
@@ -68,5 +69,6 @@ fn main() -> u8 {
   }
 
   pace = options.speed.map(speed => Pace { speed, began_at: Clock.monotonic() })
-  with DrillClock = Turns(pace) { run(exercise, options.verbose) }
+  closure: Closure = if options.rolling { :rolling } else { :staged }
+  with DrillClock = Turns(pace) { run(exercise, closure, options.verbose) }
 }

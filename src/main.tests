@@ -132,3 +132,16 @@ test "--speed prints the same timeline, as it happens" with scenarios {
     expect process.stdout() == run_command("drill.json").stdout
   })
 }
+
+test "--rolling works with standard input and with --speed" with scenarios {
+  with_tool(() => {
+    process = start_command("drill.json --rolling --speed 2")
+    wait(29s)
+    expect process.stdout().ends_with("  0:00  Openings, cm:   60  50\n")
+    wait(2s)
+    expect process.stdout().ends_with("  1:00  Openings, cm:   20v  0\n")
+    expect process.wait_for_exit(1s) is none
+    expect process.wait_for_exit(2s) == 0
+    expect process.stdout() == run_command("- --rolling", input: two_gates).stdout
+  })
+}
