@@ -6,6 +6,7 @@ import ./barrier { Span }
 import ./main
 import ./sketches { DrillSketch, Entry, Trial }
 import ./timeline { Column }
+import ./worker { Closure }
 
 fn clock_text(second: Int) -> Text { "{second / 60}:{second % 60 / 10}{second % 10}" }
 
@@ -105,10 +106,11 @@ fn expected_verdict(sketch: DrillSketch, trial: Trial) -> Text {
   }
 }
 
-fn check_printed(sketch: DrillSketch) {
-  trial = sketch.run()
+fn check_printed(sketch: DrillSketch, closure: Closure) {
+  trial = sketch.run(closure)
+  arguments = if closure is :rolling { "- --verbose --rolling" } else { "- --verbose" }
   scenarios.run(main.main, autostart: false, () => {
-    printed = run_command("- --verbose", input: json.encode(sketch.drill()))
+    printed = run_command(arguments, input: json.encode(sketch.drill()))
     parts = printed.stdout.split_text("\n\n").list()
     expect parts.size == 3 and printed.stderr == ""
     expect parts[0].lines().map(unpadded) == trial.entries.map(expected_line)
@@ -126,9 +128,9 @@ fn check_printed(sketch: DrillSketch) {
 }
 
 test "what's printed is what happened" (sketch: DrillSketch) with scenarios {
-  check_printed(sketch)
+  check_printed(sketch, each(Closure.all))
 }
 
 test "what's printed is what happened when faults meet" with scenarios {
-  check_printed(sketches.busy(each(0..100)))
+  check_printed(sketches.busy(each(0..100)), each(Closure.all))
 }

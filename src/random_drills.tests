@@ -3,6 +3,7 @@ import ./barrier { Phase, Span }
 import ./site { Cm, Drive, Role, Site }
 import ./sketches { DrillSketch, Entry, Trial }
 import ./timeline { Column }
+import ./worker { Closure }
 
 fn covers(spans: [Span], openings: [Cm]) -> Bool {
   spans.size == openings.size
@@ -17,8 +18,8 @@ fn shows_truly(columns: [Column], openings: [Cm]) -> Bool {
 }
 
 // Runs a drill, and checks the rules that hold whatever goes wrong.
-fn run_safely(sketch: DrillSketch) -> Trial {
-  trial = sketch.run()
+fn run_safely(sketch: DrillSketch, closure: Closure) -> Trial {
+  trial = sketch.run(closure)
   expect trial.real.peak_kw <= sketch.drill().barrier.available_kw
   for left, widest in trial.real.widest_differences_cm { expect widest <= sketch.allowed_cm(left) }
   for entry in trial.entries {
@@ -33,7 +34,8 @@ fn run_safely(sketch: DrillSketch) -> Trial {
     if closed_at is not none { expect trial.real.openings_cm[gate] == 0 }
   }
 
-  check_timeline_and_ending(sketch, trial)
+  check_timeline_and_ending(sketch, closure, trial)
+  if closure is :rolling { check_order_within_seconds(trial) }
   trial
 }
 
@@ -69,18 +71,20 @@ data Observed {
 // Follows a drill's timeline, and checks each event against the rules and the real faults.
 type Onlooker {
   sketch: DrillSketch,
+  closure: Closure,
   site: Site,
   gates: List<Observed>,
   plan: List<Cm>,
   queue: List<Size> = [],  // the gates of this stage that are still waiting for power
   last_order_at: Int? = none,
+  shown: List<Column> = [],  // the last "Openings" line
 }
 
-fn Onlooker.new(sketch: DrillSketch) -> Onlooker {
+fn Onlooker.new(sketch: DrillSketch, closure: Closure) -> Onlooker {
   site = sketch.drill().barrier
   row = site.gates
   gates = row.map(gate => Observed { span: Span { low: gate.opening_cm, high: gate.opening_cm } })
-  Onlooker { sketch, site, gates, plan: List.filled(row.size, 0) }
+  Onlooker { sketch, closure, site, gates, plan: List.filled(row.size, 0) }
 }
 
 fn Onlooker.see(edit self, entry: Entry) {
@@ -117,7 +121,12 @@ fn Onlooker.see(edit self, entry: Entry) {
       expect opening == entry.real_cm[gate] and not @sketch.gates[gate].is_silent_at(entry.second)
       @gates[gate].is_silent = false
     }
-    :openings(columns) | :stage_ended(_, columns) => expect columns == @columns()
+    :openings(columns) => {
+      expect columns == @columns() and columns != @shown
+      expect @shown.is_empty() or is_whole_minute(entry.second) or @is_over(entry.second)
+      @shown = columns
+    }
+    :stage_ended(_, columns) => expect @closure is :staged and columns == @columns()
     :replanned(plan) => {
       expect plan == @best_plan() and plan != @plan
       @plan = plan
@@ -128,11 +137,13 @@ fn Onlooker.see(edit self, entry: Entry) {
   expect covers(@spans(), entry.real_cm)
 }
 
-// In each second, motors stop first. Then power goes to the longest movement that it's enough for.
+fn is_whole_minute(second: Int) -> Bool { second >= 60 and second % 60 == 0 }
+
+// In each second, motors stop first. Then power goes to the first in line that it's enough for.
 fn Onlooker.see_power(edit self, entry: Entry) {
   match entry.event {
     :ordered(gate, _, _, _) => {
-      if @queue.is_empty() { @queue = @longest_movements_first() }
+      if @closure is :staged and @queue.is_empty() { @queue = @longest_movements_first() }
       expect gate == @next_to_start(entry.second)
       @queue.retain(other => other != gate)
       @gates[gate].motor_on_since = entry.second
@@ -162,6 +173,20 @@ fn Onlooker.longest_movements_first(self) -> List<Size> {
   movements.sorted_by(((seconds, _)) => -seconds).map(((_, at)) => at)
 }
 
+// The ready gates of a rolling closure, by the time that they still need.
+fn Onlooker.longest_needed_first(self) -> List<Size> {
+  var ready = List<(Int, Size)>()
+  for at, gate in @gates {
+    if gate.motor_on_since is not none or gate.is_silent or gate.is_given_up { continue }
+    if gate.span.high == 0 or not @is_safe(at, gate.span.high - 1) { continue }
+    drive = @drive(at)
+    travel = ((gate.span.high - @plan[at]) * 60).ceil_div(drive.cm_per_minute)
+    ready.push((-(drive.start_seconds + travel), at))
+  }
+
+  ready.sorted().map(((_, at)) => at)
+}
+
 // Returns whether a gate could go down to this opening, even if both its neighbors stopped dead.
 fn Onlooker.is_safe(self, gate: Size, to: Int) -> Bool {
   (gate == 0 or @gates[gate - 1].span.high - to <= @sketch.allowed_cm(gate - 1))
@@ -176,7 +201,8 @@ fn Onlooker.next_to_start(self, second: Int) -> Size? {
     free_kw -= if second < since + drive.start_seconds { drive.start_kw } else { drive.run_kw }
   }
 
-  @queue.first_where(gate => @drive(gate).start_kw <= free_kw)
+  line = if @closure is :rolling { @longest_needed_first() } else { @queue }
+  line.first_where(gate => @drive(gate).start_kw <= free_kw)
 }
 
 fn Onlooker.drive(self, gate: Size) -> Drive {
@@ -192,10 +218,14 @@ fn Onlooker.see_jam(edit self, gate: Size, opening: Cm) {
 }
 
 // During these seconds, in which there was no event, the plan was up to date, no gate waited for
-// power that was there, and no sensor came back unheard.
+// power that was there, no sensor came back unheard, and no openings that were due were left out.
 fn Onlooker.wait(self, from: Int, until: Int) {
   if from < until { expect @plan == @best_plan() }
   expect every second in from..until { @next_to_start(second) is none }
+  if @closure is :rolling and any second in from..until { is_whole_minute(second) } {
+    expect @shown == @columns()
+  }
+
   for at, gate in @gates {
     if gate.is_silent {
       expect every second in from..until { @sketch.gates[at].is_silent_at(second) }
@@ -244,8 +274,8 @@ fn Onlooker.best_ending(self) -> List<Cm> {
   })
 }
 
-fn check_timeline_and_ending(sketch: DrillSketch, trial: Trial) {
-  var onlooker = Onlooker(sketch), second = 0
+fn check_timeline_and_ending(sketch: DrillSketch, closure: Closure, trial: Trial) {
+  var onlooker = Onlooker(sketch, closure), second = 0
   for entry in trial.entries {
     onlooker.wait(second, entry.second)
     expect not any earlier in second..entry.second { onlooker.is_over(earlier) }
@@ -257,6 +287,11 @@ fn check_timeline_and_ending(sketch: DrillSketch, trial: Trial) {
   onlooker.wait(second, max(trial.ended_at, sketch.water_second) + 1)
   expect not any earlier in second..trial.ended_at { onlooker.is_over(earlier) }
   expect onlooker.is_over(trial.ended_at)
+  match closure {
+    :staged => expect trial.entries.count(entry => entry.event is :openings(_)) == 1
+    :rolling => expect onlooker.shown == onlooker.columns()
+  }
+
   check_last_line(trial, onlooker.gates.any(gate => gate.is_silent))
   expect trial.outcome.barrier.spans() == onlooker.spans()
   expect onlooker.plan == onlooker.best_ending()
@@ -276,20 +311,51 @@ fn check_last_line(trial: Trial, ends_silent: Bool) {
   }
 }
 
+// Gives each event its second, its step within that second and its place within that step.
+fn check_order_within_seconds(trial: Trial) {
+  expect trial.entries[0].event is :forecast(_) and trial.entries[1].event is :openings(_)
+  var places = List<(Int, Int, Int)>()
+  var next_report = Map<Size, (Int, Int)>()
+  for at, entry in trial.entries[2..] {
+    if entry.event is :ordered(gate, _, _, _) { next_report[gate] = (1, at) }
+    if entry.event is :heard_again(gate, _) { next_report[gate] = (2, gate) }
+    (step, place) = match entry.event {
+      :arrived(gate, _)
+        | :trying_backup(gate, _)
+        | :given_up(gate, _, _)
+        | :went_silent(gate, _)
+        | :heard_again(gate, _) => next_report[gate]
+      :replanned(_) => (3, 0)
+      :water_arrived => (4, 0)
+      :ordered(_, _, _, _) => (5, 0)
+      :openings(_) => (6, 0)
+      :wait_over => (7, 0)
+      :forecast(_) | :stage_ended(_, _) => panic("a rolling closure has one forecast and no stages")
+    }
+
+    places.push((entry.second, step, place))
+  }
+
+  expect places.is_sorted()
+}
+
 test "whatever goes wrong, a drill keeps every rule, and ends where its last plan says" (
   sketch: DrillSketch,
 ) {
-  _ = run_safely(sketch)
+  _ = run_safely(sketch, each(Closure.all))
 }
 
-test "the same holds when faults meet" { _ = run_safely(sketches.busy(each(0..300))) }
+test "the same holds when faults meet" {
+  _ = run_safely(sketches.busy(each(0..300)), each(Closure.all))
+}
 
 test "and when the water arrives early, so that the waits decide when a drill ends" {
-  _ = run_safely(DrillSketch { ..sketches.busy(each(0..300)), water_second: 1 })
+  _ = run_safely(DrillSketch { ..sketches.busy(each(0..300)), water_second: 1 }, each(Closure.all))
 }
 
 test "the busy drills reach the cases that they're there for" {
-  trials = List.filled_by(60, seed => sketches.busy(seed).run())
+  closure = each(Closure.all)
+  trials = List.filled_by(60, seed => sketches.busy(seed).run(closure))
   expect trials.any(trial => trial.ends_with(:stuck) and trial.ends_with(:unreported))
   expect trials.any(trial => {
     trial.ends_with(:unreported) and trial.entries.any(entry => entry.event is :heard_again(_, _))
@@ -318,6 +384,25 @@ test "if every sensor comes back in time, each gate closes as far as it possibly
     for edit quiet in gate.silences { quiet.seconds = quiet.seconds else 200 }
   }
 
-  expect run_safely(sketch).real.openings_cm
+  expect run_safely(sketch, each(Closure.all)).real.openings_cm
     == lowered(sketch, (at, opening) => sketch.gates[at].reaches(opening))
+}
+
+// Returns the openings that a drill leaves both ways, or none if it ends with a sensor silent.
+fn check_same_ending(sketch: DrillSketch) -> List<Cm>? {
+  staged = sketch.run(:staged)
+  rolling = sketch.run(:rolling)
+  if staged.ends_with(:unreported) or rolling.ends_with(:unreported) { return none }
+  expect rolling.real.openings_cm == staged.real.openings_cm
+  expect rolling.outcome.barrier.spans() == staged.outcome.barrier.spans()
+  staged.real.openings_cm
+}
+
+test "with no sensor left silent, both closures leave the same openings" (sketch: DrillSketch) {
+  _ = check_same_ending(sketch)
+}
+
+test "they do so when faults meet, and gates are left open" {
+  endings = List.filled_by(200, seed => check_same_ending(sketches.busy(seed)))
+  expect endings.count(ending => ending is some(openings) and openings.max() != 0) >= 20
 }

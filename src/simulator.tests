@@ -2,6 +2,7 @@ import ./barrier { Barrier }
 import ./drill_clock { DrillClock, Turns }
 import ./samples { drill_with, jam, silence, site_with }
 import ./sketches { DrillSketch, Trial }
+import ./worker { Closure }
 
 // Runs a test as the only task on the drill's clock.
 fn on_the_clock(scene: fn()) {
@@ -119,9 +120,9 @@ fn movements(site: Site, trial: Trial) -> List<Movement> {
 }
 
 // Works out from the timeline what the instruments should have measured.
-fn check_measurements(sketch: DrillSketch) {
+fn check_measurements(sketch: DrillSketch, closure: Closure) {
   site = sketch.drill().barrier
-  trial = sketch.run()
+  trial = sketch.run(closure)
   moves = movements(site, trial)
 
   var peak_kw = 0
@@ -154,7 +155,9 @@ fn check_measurements(sketch: DrillSketch) {
 }
 
 test "a whole drill's load and gaps are measured exactly" (sketch: DrillSketch) {
-  check_measurements(sketch)
+  check_measurements(sketch, each(Closure.all))
 }
 
-test "they're measured exactly when faults meet" { check_measurements(sketches.busy(each(0..100))) }
+test "they're measured exactly when faults meet" {
+  check_measurements(sketches.busy(each(0..100)), each(Closure.all))
+}

@@ -8,7 +8,7 @@ import ./samples { drill_with, jam, silence }
 import ./simulator { Instruments, Measurements, Simulator }
 import ./site { Cm, Drive, Gate, Site }
 import ./timeline { Event, Timeline }
-import ./worker { Outcome }
+import ./worker { Closure, Outcome }
 
 pub type Few = Int where 1 <= it <= 40
 pub type UpTo100 = Int where 0 <= it <= 100
@@ -189,12 +189,12 @@ Auditor is Audit {
   fn entries(self) -> List<Entry> { @seen }
 }
 
-pub fn DrillSketch.run(self) -> Trial {
+pub fn DrillSketch.run(self, closure: Closure) -> Trial {
   exercise = @drill()
   with DrillClock = Turns() {
     with Gates, Instruments = Simulator(exercise) {
       with Timeline, Audit = Auditor {} {
-        outcome = worker.close_gates(exercise.barrier, exercise.water, :staged)
+        outcome = worker.close_gates(exercise.barrier, exercise.water, closure)
         Trial {
           outcome,
           real: Instruments.measurements(),
