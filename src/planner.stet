@@ -19,6 +19,14 @@ pub fn next_stage(barrier: Barrier) -> List<Size> {
 
 // Returns the gates that can move now if they get the power, in row order.
 pub fn ready_gates(barrier: Barrier) -> List<Size> {
+  claim every gate in 0..barrier.gates.size {
+    if barrier.next_target(gate) is not none { result.has(gate) }
+  }
+
+  claim every gate in result {
+    gate < barrier.gates.size and barrier.next_target(gate) is not none
+  }
+
   var ready = List<Size>()
   for gate in 0..barrier.gates.size {
     if barrier.next_target(gate) is not none { ready.push(gate) }

@@ -91,11 +91,7 @@ pub fn close_gates(site: Site, water: Water, closure: Closure) -> Outcome {
 
     match closure {
       :staged => watch.close_in_stages(site.patience_seconds)
-      :rolling => drill_clock.together(
-        site.gates.size,
-        gate => while drill_clock.stand_by() { move_gate(gate, site.patience_seconds) },
-        () => watch.close_rolling(),
-      )
+      :rolling => watch.close_rolling(site.patience_seconds)
     }
 
     if not Control.unreported_gates().is_empty() { Timeline.record(:wait_over) }
@@ -109,11 +105,15 @@ pub fn close_gates(site: Site, water: Water, closure: Closure) -> Outcome {
 }
 
 fn Watch.close_in_stages(edit self, patience_seconds: Int) {
+  proved require @known.is_still()
+  claim if (old self).is_up_to_date() { @is_at_end(old self) }
+
   var stage = 0
   loop {
     invariant @known.is_still()
-    invariant if planner.is_settled(@known) { @plan == planner.widest_openings(@known) }
-    invariant is_latest_plan(@plan)
+    invariant if (old self).is_up_to_date() { @is_up_to_date() }
+    invariant @water == old @water and @sensor_wait_seconds == old @sensor_wait_seconds
+    invariant @has_announced_plan(old self)
 
     movers = planner.next_stage(@known)
     if movers.is_empty() and not @is_worth_waiting(drill_clock.now()) { break }
@@ -129,21 +129,63 @@ fn Watch.close_in_stages(edit self, patience_seconds: Int) {
     }
 
     if not @known.is_still() { panic("every motor is off when a stage ends") }
-    proof planner.orders_end_at_the_plan(@known)
   }
 }
 
+fn Watch.close_rolling(edit self, patience_seconds: Int) {
+  claim if (old self).is_up_to_date() { @is_at_end(old self) }
+
+  drill_clock.together(
+    @known.gates.size,
+    gate => while drill_clock.stand_by() { move_gate(gate, patience_seconds) },
+    () => @keep_rolling(),
+  )
+}
+
 // The watch has the last turn in each second, so its orders follow all else that happens in it.
-fn Watch.close_rolling(edit self) {
+fn Watch.keep_rolling(edit self) {
+  claim if (old self).is_up_to_date() { @is_at_end(old self) }
+
   while not @known.is_still()
       or not planner.ready_gates(@known).is_empty()
       or @is_worth_waiting(drill_clock.now()) {
+    invariant if (old self).is_up_to_date() { @is_up_to_date() }
+    invariant @water == old @water and @sensor_wait_seconds == old @sensor_wait_seconds
+    invariant @has_announced_plan(old self)
+
     for gate in planner.next_starts(@known, @plan) { drill_clock.call(gate) }
     if drill_clock.now() > 0 and drill_clock.now() % 60 == 0 { @show_openings() }
     @see_next_second()
   }
 
   @show_openings()
+}
+
+// The plan and the waits agree with what's known about the gates.
+spec fn Watch.is_up_to_date(self) -> Bool {
+  (not planner.is_settled(@known) or @plan == planner.widest_openings(@known))
+    and every gate, state in @known.gates {
+      state.phase is not :unreported or @silent_since.get(gate) is some(some(_))
+    }
+}
+
+spec fn Watch.has_announced_plan(self, start: Watch) -> Bool {
+  (not announce called and @plan == start.plan)
+    or (last announce(plan) returned _ and plan == @plan)
+}
+
+// What either closure has to leave true, for the claims of `close_gates`.
+spec fn Watch.is_at_end(self, start: Watch) -> Bool {
+  planner.is_settled(@known)
+    and @is_up_to_date()
+    and @has_announced_plan(start)
+    and every gate, state in @known.gates {
+      state.phase is not :unreported
+        or (last Watch.is_worth_waiting(_, ended_at) returned _
+          and @silent_since.get(gate) is some(some(since))
+          and ended_at >= start.water.arrives_at_second
+          and ended_at - since >= start.sensor_wait_seconds)
+    }
 }
 
 // Shows the openings, unless that would repeat the last ones shown.
@@ -193,10 +235,14 @@ fn Watch.keep(edit self) {
 }
 
 fn Watch.see_next_second(edit self) {
+  claim @is_up_to_date()
+  claim @has_announced_plan(old self)
+
   drill_clock.tick()
   listen_to_silent_sensors()
   @known = Control.snapshot()
   @replan()
+  proof planner.orders_end_at_the_plan(@known)
   @note_closed_gates()
   @note_silent_sensors(drill_clock.now())
   if drill_clock.now() == @water.arrives_at_second {
