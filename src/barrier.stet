@@ -89,7 +89,11 @@ pub fn Barrier.state(self, gate: Size) -> GateState { @gates[gate] }
 pub fn Barrier.spans(self) -> List<Span> { @gates.map(gate => gate.span) }
 
 // Returns the power that isn't set aside for any motor.
-pub fn Barrier.free_kw(self) -> Int { @site.available_kw - @load_kw }
+pub fn Barrier.free_kw(self) -> Int {
+  claim result == @site.available_kw - @gates.sum(gate => gate.draw_kw())
+
+  @site.available_kw - @load_kw
+}
 
 // Returns whether every motor is off.
 pub fn Barrier.is_still(self) -> Bool { @gates.all(gate => gate.phase is not :starting | :running) }
@@ -138,6 +142,13 @@ pub fn Barrier.start(edit self, gate: Size) -> Start {
   // A gate that may move is only kept waiting if its motor would be one too many.
   claim (result is :nowhere_to_go) == ((old self).next_target(gate) is none)
   claim if result is :no_power { @load_kw + @gates[gate].drive.start_kw > @site.available_kw }
+
+  // It takes just its motor's starting power, and neither frees nor holds another gate. So all of a
+  // second's starts can be chosen before the first is made.
+  claim if result is :ordered(_) { @load_kw == old @load_kw + (old @gates[gate]).drive.start_kw }
+  claim every other in 0..@gates.size {
+    other == gate or @next_target(other) == (old self).next_target(other)
+  }
 
   // An order is a short movement down from a reported position, and from then on the gate is taken
   // to be anywhere along it.

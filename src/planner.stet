@@ -27,6 +27,8 @@ pub fn ready_gates(barrier: Barrier) -> List<Size> {
     gate < barrier.gates.size and barrier.next_target(gate) is not none
   }
 
+  claim every gate in result { result.count(each => each == gate) == 1 }
+
   var ready = List<Size>()
   for gate in 0..barrier.gates.size {
     if barrier.next_target(gate) is not none { ready.push(gate) }
@@ -47,9 +49,32 @@ fn seconds_to_reach(state: GateState, opening: Cm) -> Int {
 // Returns the gates that a rolling closure starts now, in order. Power is offered first to those
 // that need the longest to reach the plan, and one whose motor doesn't fit is passed over.
 pub fn next_starts(barrier: Barrier, plan: [Cm]) -> List<Size> {
+  claim every gate in result {
+    gate < barrier.gates.size and barrier.next_target(gate) is not none
+  }
+
+  claim every gate in result { result.count(each => each == gate) == 1 }
+
+  // They all fit, and no ready gate is left waiting whose motor could start on what they leave.
+  claim kw_left(barrier, result) >= 0
+  claim every gate, state in barrier.gates {
+    if barrier.next_target(gate) is not none and not result.has(gate) {
+      state.drive.start_kw > kw_left(barrier, result)
+    }
+  }
+
   queue = ready_gates(barrier).sorted_by(gate => -seconds_to_reach(barrier.gates[gate], plan[gate]))
   var starts = List<Size>(), free_kw = barrier.free_kw()
-  for gate in queue {
+  for at, gate in queue {
+    invariant free_kw == kw_left(barrier, starts)
+    invariant every started: Size {
+      starts.count(each => each == started) <= queue[..at].count(each => each == started)
+    }
+
+    invariant every offered in queue[..at] {
+      starts.has(offered) or barrier.gates[offered].drive.start_kw > free_kw
+    }
+
     start_kw = barrier.gates[gate].drive.start_kw
     if start_kw <= free_kw {
       starts.push(gate)
@@ -58,6 +83,10 @@ pub fn next_starts(barrier: Barrier, plan: [Cm]) -> List<Size> {
   }
 
   starts
+}
+
+spec fn kw_left(barrier: Barrier, starts: [Size]) -> Int {
+  barrier.free_kw() - starts.sum(gate => barrier.gates.get(gate)?.drive.start_kw else 0)
 }
 
 // Returns how far down each gate may still go, given the gates that are stuck or silent.
@@ -166,6 +195,24 @@ pub proof fn no_safe_ending_is_lower(barrier: Barrier, openings: [Cm], gate: Siz
 
   if gate + 1 < openings.size and barrier.gates[gate + 1].span.high > high {
     no_safe_ending_is_lower(barrier, openings, gate + 1)
+  }
+}
+
+// Where the gates end up doesn't depend on the order in which they moved, if none is silent, and
+// neither closure took a gate below where it stuck in the other.
+pub proof fn closures_end_alike(one: Barrier, other: Barrier, gate: Size) {
+  require one.site == other.site, gate < one.gates.size, is_settled(one), is_settled(other)
+  require is_only_held_by_shared_jams(one, other), is_only_held_by_shared_jams(other, one)
+  claim one.gates[gate].span == other.gates[gate].span
+
+  no_safe_ending_is_lower(one, widest_openings(other), gate)
+  no_safe_ending_is_lower(other, widest_openings(one), gate)
+}
+
+spec fn is_only_held_by_shared_jams(one: Barrier, other: Barrier) -> Bool {
+  one.gates.size == other.gates.size and every gate, state in one.gates {
+    state.phase is not :unreported
+      and (state.phase is not :stuck or other.gates[gate].span.high >= state.span.high)
   }
 }
 
