@@ -44,13 +44,24 @@ mv out at_once
 expect_exit 0 "$PROGRAM" --verbose --speed 1000 drill.json
 diff at_once out
 
+expect_exit 0 "$PROGRAM" --rolling --verbose drill.json
+mv out at_once
+expect_exit 0 "$PROGRAM" --rolling --verbose --speed 1000 - < drill.json
+diff at_once out
+
 # Far more gates than any real barrier has.
 write_drill 1000 1000 120 50 10000
-expect_exit 0 "$PROGRAM" drill.json
-expect_text out 'Peak load: 10000 of 10000 kW.'
-[ "$(grep -c 'closed at' out)" = 1000 ]
+for option in "" --rolling; do
+  expect_exit 0 "$PROGRAM" $option drill.json
+  expect_text out 'Peak load: 10000 of 10000 kW.'
+  [ "$(grep -c 'closed at' out)" = 1000 ]
+done
 
 # The largest numbers that a drill file may have.
 write_drill 3 1000000000 1000000000 1000000000 1000000000
 expect_exit 0 "$PROGRAM" drill.json
 expect_text out '1000000000 of 1000000000 cm'
+
+# Rolling, G1's backup drive starts only 9 seconds after G2, which takes 60 to travel.
+expect_exit 0 "$PROGRAM" --rolling drill.json
+expect_text out ' 150000000 of 1000000000 cm'
