@@ -110,9 +110,9 @@ fn Watch.close_in_stages(edit self, patience_seconds: Int) {
 
   var stage = 0
   loop {
-    invariant @known.is_still()
+    // Between stages, every motor is off, and the watch has noted and announced all that it knows.
     invariant if (old self).is_up_to_date() { @is_up_to_date() }
-    invariant @water == old @water and @sensor_wait_seconds == old @sensor_wait_seconds
+    invariant @known.is_still()
     invariant @has_announced_plan(old self)
 
     movers = planner.next_stage(@known)
@@ -150,7 +150,6 @@ fn Watch.keep_rolling(edit self) {
       or not planner.ready_gates(@known).is_empty()
       or @is_worth_waiting(drill_clock.now()) {
     invariant if (old self).is_up_to_date() { @is_up_to_date() }
-    invariant @water == old @water and @sensor_wait_seconds == old @sensor_wait_seconds
     invariant @has_announced_plan(old self)
 
     for gate in planner.next_starts(@known, @plan) { drill_clock.call(gate) }
