@@ -4,10 +4,12 @@
 stage, every gate that safely can is ordered one short step down. The gates move at the same time,
 each followed by a task of its own, and their motors start as power allows. A gate that sticks is
 tried on its backup drive, and the others are replanned around one that stays stuck or goes silent.
+With `--rolling`, the same drill runs with no stages.
 
     stet release -o out/barrier-drill                  # builds it
     out/barrier-drill drills/storm.json                # the timeline and the report, at once
     out/barrier-drill --speed 60 -v drills/storm.json  # a minute each second, with every order
+    out/barrier-drill --rolling drills/storm.json      # each gate moves as soon as it can
 
 It exits with 0 if every gate reported closed in time, with 1 if not, and with 2 if the drill can't
 be read or run. If its output can't be written, it doesn't exit with 0. Part of what that drill
@@ -25,6 +27,29 @@ prints:
 Times are minutes and seconds. The columns are the gates' openings in centimeters, and `350?` is the
 most that a silent gate may be open. A new plan says how far down each gate may still go. "Open to
 the water" is the opening when the water arrives, and "Opening left" is the one when the drill ends.
+
+## A rolling closure
+With `--rolling`, no gate waits for a stage to end. It works with `-v`, `--speed` and standard input.
+It isn't always quicker, since it can take more motor starts, each with its full starting time and
+power. So run a drill both ways.
+
+- Orders are given in every second. A gate is ready if its motor is off, it's neither silent nor
+  given up, and it can safely go down by at least 1 cm. That may be in the very second that it or a
+  neighbor reports, or that it turns to its backup drive.
+- An order goes as far as it would in a stage, and isn't lengthened once given. A moving or silent
+  neighbor counts as at the top of its movement.
+- Ready gates are offered power by the time that they still need, longest first, and in row order on
+  a tie. That's one start of the current drive, plus its travel down to the latest plan, or to 0 cm
+  if there's none, rounded up to a whole second. A motor that doesn't fit is passed over, and later
+  ones that fit still start.
+
+There are no "Stage" lines. The openings are shown at each whole minute and in the drill's last
+second, unless they'd repeat the last ones shown. A gate whose motor is on shows the top of its
+movement, and a `v`:
+
+      2:00  Openings, cm:   300v 300v 280v 290v 300  350?
+
+The other lines, the wait for sensors, the report and the exit codes follow the same rules both ways.
 
 ## Waiting for a silent sensor
 A sensor's wait begins in the second of its "sensor is silent" line, and is over
@@ -55,8 +80,9 @@ numbers are whole.
 | a fault of `"type": "silence"` | That `gate`'s sensor is silent at `from_second`, and back at `until_second` if there is one |
 
 ## How sure it is
-The proofs hold for any barrier. They're about what the worker knows and orders, and that this
-matches the simulated gates is only tested. The numbers are those of the rules in NOTES.md.
+The proofs hold for any barrier, and those of 1 to 8 hold both in stages and when rolling. They're
+about what the worker knows and orders, and that this matches the simulated gates is only tested.
+The numbers are those of the rules in NOTES.md.
 
 1. **Neighbors stay close.** Proved: no order could put neighbors further apart than is allowed,
    wherever along its order each stops, and the worker starts no motor without such an order.
@@ -88,16 +114,25 @@ matches the simulated gates is only tested. The numbers are those of the rules i
 8. **A drill ends.** Proved: the worker finds nothing left to wait for once the water has arrived and
    every noted wait is over, and noting a sensor that's still silent doesn't put its wait off. Only
    tested: that a drill does end, and in the first second that it may.
+9. **Rolling, no ready gate waits for power that's there.** Proved: the gates that are chosen to start
+   are ready and fit the power together, and no other ready gate could start on what they leave. A
+   start takes just its own power, and makes no other gate ready. Only tested: that the worker makes
+   this choice in every second and starts those gates, and the order in which power is offered.
+10. **Both ways leave the same openings.** Proved: two endings with no sensor silent have each gate at
+    the same opening, provided that neither took a gate below where it was given up in the other.
+    Only tested: that real drills meet that condition, which rests on the simulated jams.
 
 Also proved: a drill that's accepted begins with its neighbors close enough, and has the power to
 start each drive. The limits that the worker keeps to are the ones that were read from the file.
 Reading them rightly is only tested.
 
 Checked as it runs: the rest of the drill file is valid, a reported position is within the ordered
-movement, every motor is off when a stage ends, and just the gates that are shut have a closing time.
+movement, every motor is off when a stage ends, a rolling closure calls no gate's task while it's busy,
+and just the gates that are shut have a closing time.
 
 Besides examples, the tests run generated drills of up to six gates, with up to three jams to a drive
-and three silences to a sensor. Each event is checked against the rules and the real openings, each
-plan, ending, last second and turn for power against a slow model, the simulator's measurements
-against another, and what the command prints against what happened. How soon a jam is noticed,
+and three silences to a sensor, both ways. Each event is checked against the rules and the real
+openings, each plan, line of openings, ending, last second and turn for power against a slow model,
+the simulator's measurements against another, and what the command prints against what happened. In
+a rolling drill, the order of events within each second is checked too. How soon a jam is noticed,
 `--speed` and waits of over 300 seconds are only tested by examples.

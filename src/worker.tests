@@ -263,6 +263,15 @@ test "rolling, a sensor that's back frees its gate and its neighbor in that same
   expect starts()[..5] == [(0, 0), (0, 1), (22, 1), (200, 0), (200, 1)]
 }
 
+// Only one motor can be on, so each start adds its 2 seconds.
+test "rolling can take more starts, and so more time" {
+  (closure, start_count, seconds) = each((Closure.staged, 4, 208), (Closure.rolling, 5, 210))
+  var site = Site { ..site_with([80, 60], available_kw: 50), step_cm: 40 }
+  site.gates[1].main.cm_per_minute = 30
+  expect run(drill_with(site), closure).seconds == seconds
+  expect starts().size == start_count
+}
+
 fn openings_shown_at() -> List<Int> {
   Timeline.events.filter_map(((second, event)) => if event is :openings(_) { second } else { none })
 }
