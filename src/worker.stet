@@ -106,6 +106,7 @@ pub fn close_gates(site: Site, water: Water, closure: Closure) -> Outcome {
 
 fn Watch.close_in_stages(edit self, patience_seconds: Int) {
   proved require @known.is_still()
+  claim planner.is_settled(@known)
   claim if (old self).is_up_to_date() { @is_at_end(old self) }
 
   var stage = 0
@@ -133,6 +134,7 @@ fn Watch.close_in_stages(edit self, patience_seconds: Int) {
 }
 
 fn Watch.close_rolling(edit self, patience_seconds: Int) {
+  claim planner.is_settled(@known)
   claim if (old self).is_up_to_date() { @is_at_end(old self) }
 
   drill_clock.together(
@@ -144,6 +146,7 @@ fn Watch.close_rolling(edit self, patience_seconds: Int) {
 
 // The watch has the last turn in each second, so its orders follow all else that happens in it.
 fn Watch.keep_rolling(edit self) {
+  claim planner.is_settled(@known)
   claim if (old self).is_up_to_date() { @is_at_end(old self) }
 
   while not @known.is_still()
@@ -173,18 +176,15 @@ spec fn Watch.has_announced_plan(self, start: Watch) -> Bool {
     or (last announce(plan) returned _ and plan == @plan)
 }
 
-// What either closure has to leave true, for the claims of `close_gates`.
+// What else either closure has to leave true, for the claims of `close_gates`.
 spec fn Watch.is_at_end(self, start: Watch) -> Bool {
-  planner.is_settled(@known)
-    and @is_up_to_date()
-    and @has_announced_plan(start)
-    and every gate, state in @known.gates {
-      state.phase is not :unreported
-        or (last Watch.is_worth_waiting(_, ended_at) returned _
-          and @silent_since.get(gate) is some(some(since))
-          and ended_at >= start.water.arrives_at_second
-          and ended_at - since >= start.sensor_wait_seconds)
-    }
+  @is_up_to_date() and @has_announced_plan(start) and every gate, state in @known.gates {
+    state.phase is not :unreported
+      or (last Watch.is_worth_waiting(_, ended_at) returned _
+        and @silent_since.get(gate) is some(some(since))
+        and ended_at >= start.water.arrives_at_second
+        and ended_at - since >= start.sensor_wait_seconds)
+  }
 }
 
 // Shows the openings, unless that would repeat the last ones shown.
