@@ -1,17 +1,25 @@
 # Notes
 
 ## Open questions about the spec
-None.
+- **May an order be shorter than `shortest_order_cm` where waiting would leave a gate open for good?**
+  The ticket only excepts an order to 0 cm. Taken to the letter, that leaves gates above the plan
+  beside a stuck or silent one, and can stall a sound barrier whose neighbors may differ by less than
+  the shortest order. Rules 5 and 10 outrank it, so a short order is given in the three cases under
+  "Other rules".
+- **Should a gate wait for a silent neighbor to make room, even as the water comes?** For now it does,
+  as the ticket says, since the sensor may come back. So gates near it can be more open to the water
+  than the plan allows for, and only go down to it once the wait for sensors is over.
 
 ## Rules that must always hold
-Rules 1 to 8 hold both in stages and when rolling.
+Rules 1 to 8, 11 and 12 hold both in stages and when rolling.
 
 1. No order could put neighboring gates further apart than is allowed, even if one of them stops.
 2. A gate with a silent sensor is taken to be anywhere along its last ordered movement, and is never
    called closed, however long it has been waited for.
 3. Starting a motor never takes the load above the available power.
 4. A gate that sticks is tried on its backup drive before it's given up.
-5. When a gate is given up, the others still close as far as rule 1 lets them.
+5. When a gate is given up, the others still close as far as rule 1 lets them. Whatever the shortest
+   order is, a drill ends with each gate where the last plan says, or shut if there was none.
 6. The report never shows a gate as more closed than it is.
 7. A drill never ends with a sensor silent before the water has arrived and that sensor has had its
    whole wait.
@@ -19,6 +27,9 @@ Rules 1 to 8 hold both in stages and when rolling.
 9. In a rolling drill, no second ends with a ready gate waiting whose motor could start on the power
    that's left.
 10. If a drill ends with no sensor silent both ways, it leaves each gate at the same opening both ways.
+11. No motor is started for too short an order when waiting for a moving neighbor would give it a long
+    enough one.
+12. A gate that's waiting for room takes no power, and keeps no other gate from starting.
 
 ## Other rules
 - All the gates share one sill, so their difference in height is their difference in opening. They're
@@ -29,6 +40,13 @@ Rules 1 to 8 hold both in stages and when rolling.
   movement. A gate doesn't move with its motor off, so its last report stands, or the opening in the
   file. So the gate gets one more order, and one that's shut still counts as closed.
 - A gate with a silent sensor gets no new order until it reports.
+- An order that's too short, and doesn't close its gate, is only given in these cases:
+  - It takes the gate as low as the gates that were given up will ever let it go.
+  - Two resting neighbors are each waiting for the other to make room. The more open one goes first,
+    once it's waiting for no other gate. On a tie, that's the one that is first, third, fifth and so
+    on in the row.
+  - The drill would otherwise end, with a sensor silent. Then the most open gate that can move goes
+    alone, or the earliest in the row on a tie.
 - A jammed motor draws its running power.
 - Closing goes on after the water arrives.
 - The predicted level is only shown.
