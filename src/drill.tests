@@ -34,6 +34,20 @@ test "any other wait is refused, by the field's name" {
   expect refusal(`"step_cm"`, wait_and_step(value)).starts_with(`"barrier.sensor_wait_seconds": `)
 }
 
+fn shortest_and_step(value: Str) -> Text { "\"shortest_order_cm\": {value}, \"step_cm\"" }
+
+test "the shortest order is 1 cm, unless the file gives one of up to a step" {
+  expect parse(two_gates).barrier.shortest_order_cm == 1
+  cm = each(1, 2, 20)
+  drill = parse(two_gates.replace(`"step_cm"`, shortest_and_step("{cm}")))
+  expect drill.barrier.shortest_order_cm == cm
+}
+
+test "any other shortest order is refused, by the field's name" {
+  value = each("0", "-1", "21", "99999999999999999999", "1.5", `"5"`, "null", "true", "[]")
+  expect refusal(`"step_cm"`, shortest_and_step(value)).contains("shortest_order_cm")
+}
+
 test "a misspelled field is refused, and not skipped" {
   expect refusal(`"backup"`, `"back_up"`).contains("back_up")
 }

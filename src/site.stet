@@ -56,10 +56,11 @@ pub data Site {
   available_kw: Positive,
   max_difference_cm: Positive,
   step_cm: Positive,  // the longest movement that one order may ask for
+  shortest_order_cm: Positive = 1,  // a gate waits for room sooner than move less than this
   patience_seconds: Amount = 5,  // how far a gate may fall behind before its motor is stopped
   sensor_wait_seconds: WaitSeconds = 300,  // the least that a silent sensor is waited for
   gates: Row,
-}
+} where shortest_order_cm <= step_cm, "shortest_order_cm can't be more than step_cm"
 
 pub Site is Json
 
