@@ -3,22 +3,47 @@
 import ./barrier { Barrier, GateState }
 import ./site { Cm }
 
-// Returns the gates that can move now, in the order in which they get power. The longest movements
-// go first, so that the others don't end up waiting for one that started late.
-pub fn next_stage(barrier: Barrier) -> List<Size> {
-  claim every gate in 0..barrier.gates.size {
-    if barrier.next_target(gate) is not none { result.has(gate) }
-  }
+// Returns the ready gates, in the order in which they get power. The longest movements go first, so
+// that the others don't end up waiting for one that started late.
+pub fn next_stage(barrier: Barrier, awaits_sensor: Bool = false) -> List<Size> {
+  claim every gate in ready_gates(barrier, awaits_sensor) { result.has(gate) }
+  claim every gate in result { ready_gates(barrier, awaits_sensor).has(gate) }
 
+  ready_gates(barrier, awaits_sensor).sorted_by(gate => -seconds_needed(barrier, gate))
+}
+
+// Returns the gates that are to move now if they get the power, in row order. One whose order would
+// be too short is left to wait for room, unless the drill has nothing else to wait for.
+fn ready_gates(barrier: Barrier, awaits_sensor: Bool) -> List<Size> {
   claim every gate in result {
     gate < barrier.gates.size and barrier.next_target(gate) is not none
   }
 
-  ready_gates(barrier).sorted_by(gate => -seconds_needed(barrier, gate))
+  claim every gate in result { result.count(each => each == gate) == 1 }
+  claim if result.is_empty() and barrier.is_still() and not awaits_sensor { is_settled(barrier) }
+
+  movable = movable_gates(barrier)
+  ready = movable.filter(gate => not waits_for_room(barrier, gate))
+  if not ready.is_empty() or awaits_sensor or not barrier.is_still() { return ready }
+
+  // It goes alone, since it may make room for the others.
+  most_open = movable.min_by(gate => -barrier.gates[gate].span.high) else return []
+  [most_open]
 }
 
-// Returns the gates that can move now if they get the power, in row order.
-pub fn ready_gates(barrier: Barrier) -> List<Size> {
+fn waits_for_room(barrier: Barrier, gate: Size) -> Bool {
+  (gate > 0 and is_cramped_by(barrier, gate, gate - 1))
+    or (gate + 1 < barrier.gates.size and is_cramped_by(barrier, gate, gate + 1))
+}
+
+// Returns whether this neighbor keeps a gate both from the shortest order and from closing.
+fn is_cramped_by(barrier: Barrier, gate: Size, neighbor: Size) -> Bool {
+  wanted = max(0, barrier.gates[gate].span.high - barrier.site.shortest_order_cm)
+  barrier.gates[neighbor].span.high - wanted > barrier.site.allowed_cm(min(gate, neighbor))
+}
+
+// Returns the gates that could safely go down now, however little, in row order.
+pub fn movable_gates(barrier: Barrier) -> List<Size> {
   claim every gate in 0..barrier.gates.size {
     if barrier.next_target(gate) is not none { result.has(gate) }
   }
@@ -29,12 +54,12 @@ pub fn ready_gates(barrier: Barrier) -> List<Size> {
 
   claim every gate in result { result.count(each => each == gate) == 1 }
 
-  var ready = List<Size>()
+  var movable = List<Size>()
   for gate in 0..barrier.gates.size {
-    if barrier.next_target(gate) is not none { ready.push(gate) }
+    if barrier.next_target(gate) is not none { movable.push(gate) }
   }
 
-  ready
+  movable
 }
 
 fn seconds_needed(barrier: Barrier, gate: Size) -> Int {
@@ -48,22 +73,20 @@ fn seconds_to_reach(state: GateState, opening: Cm) -> Int {
 
 // Returns the gates that a rolling closure starts now, in order. Power is offered first to those
 // that need the longest to reach the plan, and one whose motor doesn't fit is passed over.
-pub fn next_starts(barrier: Barrier, plan: [Cm]) -> List<Size> {
-  claim every gate in result {
-    gate < barrier.gates.size and barrier.next_target(gate) is not none
-  }
-
+pub fn next_starts(barrier: Barrier, plan: [Cm], awaits_sensor: Bool = false) -> List<Size> {
+  claim every gate in result { ready_gates(barrier, awaits_sensor).has(gate) }
   claim every gate in result { result.count(each => each == gate) == 1 }
 
   // They all fit, and no ready gate is left waiting whose motor could start on what they leave.
   claim kw_left(barrier, result) >= 0
   claim every gate, state in barrier.gates {
-    if barrier.next_target(gate) is not none and not result.has(gate) {
+    if ready_gates(barrier, awaits_sensor).has(gate) and not result.has(gate) {
       state.drive.start_kw > kw_left(barrier, result)
     }
   }
 
-  queue = ready_gates(barrier).sorted_by(gate => -seconds_to_reach(barrier.gates[gate], plan[gate]))
+  ready = ready_gates(barrier, awaits_sensor)
+  queue = ready.sorted_by(gate => -seconds_to_reach(barrier.gates[gate], plan[gate]))
   var starts = List<Size>(), free_kw = barrier.free_kw()
   for at, gate in queue {
     invariant free_kw == kw_left(barrier, starts)

@@ -6,7 +6,7 @@ import ./main
 import ./samples { backup_drive, drill_with, jam, main_drive, silence }
 import ./site { Cm, Drive, Gate, Site }
 
-fn site_named(names: [Str], openings: [Cm], available_kw: Int) -> Site {
+pub fn site_named(names: [Str], openings: [Cm], available_kw: Int) -> Site {
   gates = List.filled_by(names.size, at => Gate {
     name: names[at],
     opening_cm: openings[at],
@@ -22,7 +22,7 @@ fn three_gates(openings: [Cm], available_kw: Int) -> Site {
   site_named(["West", "Mid", "East"], openings, available_kw)
 }
 
-fn expect_result(arguments: Str, drill: Drill, expected: CommandResult) {
+pub fn expect_result(arguments: Str, drill: Drill, expected: CommandResult) {
   scenarios.run(main.main, autostart: false, files: [("drill.json", json.encode(drill))], () => {
     expect run_command(arguments) == expected
   })
