@@ -143,7 +143,10 @@ fn is_whole_minute(second: Int) -> Bool { second >= 60 and second % 60 == 0 }
 fn Onlooker.see_power(edit self, entry: Entry) {
   match entry.event {
     :ordered(gate, _, _, _) => {
-      if @closure is :staged and @queue.is_empty() { @queue = @longest_movements_first() }
+      if @closure is :staged and @queue.is_empty() {
+        @queue = @longest_movements_first(entry.second)
+      }
+
       expect gate == @next_to_start(entry.second)
       @queue.retain(other => other != gate)
       @gates[gate].motor_on_since = entry.second
@@ -160,12 +163,57 @@ fn Onlooker.see_power(edit self, entry: Entry) {
   }
 }
 
-fn Onlooker.longest_movements_first(self) -> List<Size> {
-  var movements = List<(Int, Size)>()
+// Returns the length of the order that a gate could be given now, or 0 if there's none.
+fn Onlooker.order_cm(self, at: Size) -> Int {
+  gate = @gates[at]
+  if gate.motor_on_since is not none or gate.is_silent or gate.is_given_up { return 0 }
+  var cm = min(gate.span.high, @sketch.step_cm)
+  while not @is_safe(at, gate.span.high - cm) { cm -= 1 }
+  cm
+}
+
+fn Onlooker.movable(self) -> List<Size> {
+  var found = List<Size>()
+  for at in 0..@gates.size {
+    if @order_cm(at) > 0 { found.push(at) }
+  }
+
+  found
+}
+
+fn Onlooker.ready(self, second: Int) -> List<Size> {
+  movable = @movable()
+  ready = movable.filter(at => {
+    @order_cm(at) >= @site.shortest_order_cm or @order_cm(at) == @gates[at].span.high
+  })
+
+  if not ready.is_empty() or movable.is_empty() or not @has_nothing_to_await(second) {
+    return ready
+  }
+
+  [movable.sorted_by(at => (-@gates[at].span.high, at))[0]]
+}
+
+// A gate that was started on too short an order in this second would have had one that's too short
+// even after all its moving neighbors had arrived.
+fn Onlooker.check_short_orders(self, second: Int) {
+  var later = copy self
+  for edit gate in later.gates {
+    if gate.motor_on_since is not none { gate.span.high = gate.span.low }
+  }
+
   for at, gate in @gates {
-    var cm = min(gate.span.high, @sketch.step_cm)
-    while not @is_safe(at, gate.span.high - cm) { cm -= 1 }
-    if cm == 0 or gate.is_silent or gate.is_given_up { continue }
+    enough = max(0, gate.span.high - @site.shortest_order_cm)
+    if gate.motor_on_since == second and gate.span.low > enough {
+      expect not later.is_safe(at, enough)
+    }
+  }
+}
+
+fn Onlooker.longest_movements_first(self, second: Int) -> List<Size> {
+  var movements = List<(Int, Size)>()
+  for at in @ready(second) {
+    cm = @order_cm(at)
     drive = @drive(at)
     movements.push((drive.start_seconds + (cm * 60).ceil_div(drive.cm_per_minute), at))
   }
@@ -174,13 +222,11 @@ fn Onlooker.longest_movements_first(self) -> List<Size> {
 }
 
 // The ready gates of a rolling closure, by the time that they still need.
-fn Onlooker.longest_needed_first(self) -> List<Size> {
+fn Onlooker.longest_needed_first(self, second: Int) -> List<Size> {
   var ready = List<(Int, Size)>()
-  for at, gate in @gates {
-    if gate.motor_on_since is not none or gate.is_silent or gate.is_given_up { continue }
-    if gate.span.high == 0 or not @is_safe(at, gate.span.high - 1) { continue }
+  for at in @ready(second) {
     drive = @drive(at)
-    travel = ((gate.span.high - @plan[at]) * 60).ceil_div(drive.cm_per_minute)
+    travel = ((@gates[at].span.high - @plan[at]) * 60).ceil_div(drive.cm_per_minute)
     ready.push((-(drive.start_seconds + travel), at))
   }
 
@@ -201,7 +247,7 @@ fn Onlooker.next_to_start(self, second: Int) -> Size? {
     free_kw -= if second < since + drive.start_seconds { drive.start_kw } else { drive.run_kw }
   }
 
-  line = if @closure is :rolling { @longest_needed_first() } else { @queue }
+  line = if @closure is :rolling { @longest_needed_first(second) } else { @queue }
   line.first_where(gate => @drive(gate).start_kw <= free_kw)
 }
 
@@ -220,7 +266,15 @@ fn Onlooker.see_jam(edit self, gate: Size, opening: Cm) {
 // During these seconds, in which there was no event, the plan was up to date, no gate waited for
 // power that was there, no sensor came back unheard, and no openings that were due were left out.
 fn Onlooker.wait(self, from: Int, until: Int) {
-  if from < until { expect @plan == @best_plan() }
+  if from < until {
+    expect @plan == @best_plan()
+    @check_short_orders(from)
+  }
+
+  if @is_still() {
+    expect every second in from..until { @ready(second).is_empty() }
+  }
+
   expect every second in from..until { @next_to_start(second) is none }
   if @closure is :rolling and any second in from..until { is_whole_minute(second) } {
     expect @shown == @columns()
@@ -235,11 +289,16 @@ fn Onlooker.wait(self, from: Int, until: Int) {
 
 // Returns whether a drill has to end in this second, once all its events have been seen.
 fn Onlooker.is_over(self, second: Int) -> Bool {
-  is_moving = @gates.any(gate => gate.motor_on_since is not none)
+  @has_nothing_to_await(second) and @movable().is_empty()
+}
+
+fn Onlooker.is_still(self) -> Bool { @gates.all(gate => gate.motor_on_since is none) }
+
+fn Onlooker.has_nothing_to_await(self, second: Int) -> Bool {
   silent = @gates.filter(gate => gate.is_silent)
   has_waited = second >= @sketch.water_second
     and silent.all(gate => second - gate.missed_at >= @sketch.sensor_wait_seconds)
-  not is_moving and (silent.is_empty() or has_waited) and @longest_movements_first().is_empty()
+  @is_still() and (silent.is_empty() or has_waited)
 }
 
 fn Onlooker.spans(self) -> List<Span> { @gates.map(gate => gate.span) }
@@ -353,6 +412,10 @@ test "and when the water arrives early, so that the waits decide when a drill en
   _ = run_safely(DrillSketch { ..sketches.busy(each(0..300)), water_second: 1 }, each(Closure.all))
 }
 
+test "and when a site sets a shortest order" {
+  _ = run_safely(sketches.sparing(each(0..300)), each(Closure.all))
+}
+
 test "the busy drills reach the cases that they're there for" {
   closure = each(Closure.all)
   trials = List.filled_by(60, seed => sketches.busy(seed).run(closure))
@@ -403,6 +466,10 @@ test "with no sensor left silent, both closures leave the same openings" (sketch
 }
 
 test "they do so when faults meet, and gates are left open" {
-  endings = List.filled_by(200, seed => check_same_ending(sketches.busy(seed)))
+  is_sparing = each(false, true)
+  endings = List.filled_by(200, seed => {
+    check_same_ending(if is_sparing { sketches.sparing(seed) } else { sketches.busy(seed) })
+  })
+
   expect endings.count(ending => ending is some(openings) and openings.max() != 0) >= 20
 }

@@ -44,6 +44,7 @@ pub data DrillSketch {
   gates: GateSketches,
   max_difference_cm: Few,
   step_cm: Few,
+  shortest_cm: Few?,  // none for 1 cm, and a whole step if it's longer than that
   spare_kw: UpTo100,  // above what the largest motor needs to start
   patience_seconds: UpTo100,
   sensor_wait_seconds: SensorWait,
@@ -59,12 +60,18 @@ pub fn busy(seed: Int) -> DrillSketch {
     gates: List.filled_by(rng.between(2, 6), _ => busy_gate(edit rng)),
     max_difference_cm: rng.between(1, 40),
     step_cm: rng.between(5, 40),
+    shortest_cm: none,
     spare_kw: rng.between(0, 100),
     patience_seconds: rng.between(0, 10),
     water_second: rng.between(1, 600),
     fault_order: rng.next(),
     sensor_wait_seconds: if rng.chance(0.2) { 0 } else { rng.between(1, 150) },
   }
+}
+
+// A busy drill at a site that sets a shortest order.
+pub fn sparing(seed: Int) -> DrillSketch {
+  DrillSketch { ..busy(seed), shortest_cm: 2 + seed % 29 }
 }
 
 fn busy_gate(edit rng: random.Rng) -> GateSketch {
@@ -143,6 +150,7 @@ fn DrillSketch.site(self) -> Site {
     available_kw: largest_kw + @spare_kw,
     max_difference_cm: @max_difference_cm,
     step_cm: @step_cm,
+    shortest_order_cm: min(@shortest_cm else 1, @step_cm),
     patience_seconds: @patience_seconds,
     sensor_wait_seconds: @sensor_wait_seconds,
     gates,
