@@ -23,7 +23,8 @@ fn ready_gates(barrier: Barrier, awaits_sensor: Bool) -> List<Size> {
   claim if result.is_empty() and barrier.is_still() and not awaits_sensor { is_settled(barrier) }
 
   movable = movable_gates(barrier)
-  ready = movable.filter(gate => not waits_for_room(barrier, gate))
+  floors = lowest_openings(barrier, counts_silent: false)
+  ready = movable.filter(gate => not waits_for_room(barrier, floors, gate))
   if not ready.is_empty() or awaits_sensor or not barrier.is_still() { return ready }
 
   // It goes alone, since it may make room for the others.
@@ -31,14 +32,15 @@ fn ready_gates(barrier: Barrier, awaits_sensor: Bool) -> List<Size> {
   [most_open]
 }
 
-fn waits_for_room(barrier: Barrier, gate: Size) -> Bool {
-  (gate > 0 and is_cramped_by(barrier, gate, gate - 1))
-    or (gate + 1 < barrier.gates.size and is_cramped_by(barrier, gate, gate + 1))
+// A gate's floor is the lowest that the gates that were given up will ever let it go, or else 0.
+fn waits_for_room(barrier: Barrier, floors: [Cm], gate: Size) -> Bool {
+  (gate > 0 and is_cramped_by(barrier, floors, gate, gate - 1))
+    or (gate + 1 < barrier.gates.size and is_cramped_by(barrier, floors, gate, gate + 1))
 }
 
-// Returns whether this neighbor keeps a gate both from the shortest order and from closing.
-fn is_cramped_by(barrier: Barrier, gate: Size, neighbor: Size) -> Bool {
-  wanted = max(0, barrier.gates[gate].span.high - barrier.site.shortest_order_cm)
+// Returns whether this neighbor keeps a gate both from the shortest order and from its floor.
+fn is_cramped_by(barrier: Barrier, floors: [Cm], gate: Size, neighbor: Size) -> Bool {
+  wanted = max(floors[gate], barrier.gates[gate].span.high - barrier.site.shortest_order_cm)
   barrier.gates[neighbor].span.high - wanted > barrier.site.allowed_cm(min(gate, neighbor))
 }
 
@@ -112,11 +114,12 @@ spec fn kw_left(barrier: Barrier, starts: [Size]) -> Int {
   barrier.free_kw() - starts.sum(gate => barrier.gates.get(gate)?.drive.start_kw else 0)
 }
 
-// Returns how far down each gate may still go, given the gates that are stuck or silent.
-pub fn lowest_openings(barrier: Barrier) -> List<Cm> {
+// Returns how far down each gate may still go, given the gates that are stuck or silent. If the
+// silent ones don't count, it's how far each could go once their sensors were back.
+pub fn lowest_openings(barrier: Barrier, counts_silent: Bool = true) -> List<Cm> {
   claim result.size == barrier.gates.size
   claim every gate, state in barrier.gates {
-    if is_stuck_or_silent(state) {
+    if stays_put(state, counts_silent) {
       result[gate] == state.span.high
     } else {
       result[gate] <= state.span.high
@@ -130,12 +133,15 @@ pub fn lowest_openings(barrier: Barrier) -> List<Cm> {
   // No gate is left open unless it's held, or one centimeter more would be too far from a neighbor.
   claim every gate, lowest in result {
     lowest == 0
-      or is_stuck_or_silent(barrier.gates[gate])
+      or stays_put(barrier.gates[gate], counts_silent)
       or hangs_from_neighbor(barrier, result, gate)
   }
 
-  var lowest: List<Cm> =
-    barrier.gates.map(state => if state.is_held() { state.span.high } else { 0 })
+  var lowest: List<Cm> = barrier.gates.map(state => {
+    is_held = if counts_silent { state.is_held() } else { state.phase is :stuck }
+    if is_held { state.span.high } else { 0 }
+  })
+
   for left in 0..lowest.size - 1 {
     invariant every done in 0..left {
       lowest[done] - lowest[done + 1] <= barrier.site.allowed_cm(done)
@@ -156,6 +162,10 @@ pub fn lowest_openings(barrier: Barrier) -> List<Cm> {
 }
 
 spec fn is_stuck_or_silent(state: GateState) -> Bool { state.phase is :stuck | :unreported }
+
+spec fn stays_put(state: GateState, counts_silent: Bool) -> Bool {
+  state.phase is :stuck or (counts_silent and state.phase is :unreported)
+}
 
 spec fn hangs_from_neighbor(barrier: Barrier, openings: [Cm], gate: Size) -> Bool {
   (gate > 0 and openings[gate] == openings[gate - 1] - barrier.site.allowed_cm(gate - 1))

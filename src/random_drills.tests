@@ -75,6 +75,7 @@ type Onlooker {
   site: Site,
   gates: List<Observed>,
   plan: List<Cm>,
+  floors: List<Cm>,        // how far each gate could go, if only those given up held it
   queue: List<Size> = [],  // the gates of this stage that are still waiting for power
   last_order_at: Int? = none,
   shown: List<Column> = [],  // the last "Openings" line
@@ -84,7 +85,8 @@ fn Onlooker.new(sketch: DrillSketch, closure: Closure) -> Onlooker {
   site = sketch.drill().barrier
   row = site.gates
   gates = row.map(gate => Observed { span: Span { low: gate.opening_cm, high: gate.opening_cm } })
-  Onlooker { sketch, closure, site, gates, plan: List.filled(row.size, 0) }
+  shut: List<Cm> = List.filled(row.size, 0)
+  Onlooker { sketch, closure, site, gates, plan: shut, floors: shut }
 }
 
 fn Onlooker.see(edit self, entry: Entry) {
@@ -111,6 +113,8 @@ fn Onlooker.see(edit self, entry: Entry) {
       expect role is :backup or @sketch.gates[gate].backup is none
       @see_jam(gate, opening)
       @gates[gate].is_given_up = true
+      @floors =
+        lowered(@sketch, (at, cm) => cm >= @gates[at].span.high or not @gates[at].is_given_up)
     }
     :went_silent(gate, span) => {
       expect span == @gates[gate].span and @sketch.gates[gate].is_silent_at(entry.second)
@@ -184,7 +188,7 @@ fn Onlooker.movable(self) -> List<Size> {
 fn Onlooker.ready(self, second: Int) -> List<Size> {
   movable = @movable()
   ready = movable.filter(at => {
-    @order_cm(at) >= @site.shortest_order_cm or @order_cm(at) == @gates[at].span.high
+    @order_cm(at) >= @site.shortest_order_cm or @gates[at].span.high - @order_cm(at) == @floors[at]
   })
 
   if not ready.is_empty() or movable.is_empty() or not @has_nothing_to_await(second) {

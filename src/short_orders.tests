@@ -261,3 +261,20 @@ test "a gate waits for a silent neighbor, and goes to the plan if the drill woul
   lost = orders(option, drill_with(site, [silence("West", 1)], arrives_at_second: 120))
   expect lost[..2] == first and lost[2..] == ["5:20  East is ordered from 35 to 30"]
 }
+
+// Mid can never go below 25 cm. It doesn't wait for Lost's sensor, which can't change that.
+test "a short order that takes a gate as low as it can ever go is given at once" with scenarios {
+  var site = sparing(["West", "Mid", "Far", "Lost"], [55, 55, 25, 5], shortest_order_cm: 20)
+  site.available_kw = 1000
+  faults = [jam("West", :main, 55), silence("Lost", 1)]
+  given = orders(each("", "--rolling"), drill_with(site, faults))
+  expect given.filter(order => order.contains("Mid"))
+    == ["0:00  Mid is ordered from 55 to 30", "0:27  Mid is ordered from 30 to 25"]
+}
+
+// East is 10 cm above where West leaves it, and at first Slow only leaves it room for 5.
+test "a gate waits until it can make its last short order in one movement" with scenarios {
+  site = sparing(["West", "East", "Slow"], [55, 35, 60], shortest_order_cm: 20)
+  given = orders(each("", "--rolling"), drill_with(site, [jam("West", :main, 55)]))
+  expect given.filter(order => order.contains("East")) == ["0:27  East is ordered from 35 to 25"]
+}
