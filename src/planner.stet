@@ -27,15 +27,29 @@ fn ready_gates(barrier: Barrier, awaits_sensor: Bool) -> List<Size> {
   ready = movable.filter(gate => not waits_for_room(barrier, floors, gate))
   if not ready.is_empty() or awaits_sensor or not barrier.is_still() { return ready }
 
-  // It goes alone, since it may make room for the others.
+  // What's left is held up by a silent sensor. One gate goes alone, as it may make room for others.
   most_open = movable.min_by(gate => -barrier.gates[gate].span.high) else return []
   [most_open]
 }
 
 // A gate's floor is the lowest that the gates that were given up will ever let it go, or else 0.
 fn waits_for_room(barrier: Barrier, floors: [Cm], gate: Size) -> Bool {
-  (gate > 0 and is_cramped_by(barrier, floors, gate, gate - 1))
-    or (gate + 1 < barrier.gates.size and is_cramped_by(barrier, floors, gate, gate + 1))
+  (gate > 0 and waits_for(barrier, floors, gate, gate - 1))
+    or (gate + 1 < barrier.gates.size and waits_for(barrier, floors, gate, gate + 1))
+}
+
+// Two neighbors that cramp each other would both wait forever, so one of them doesn't.
+fn waits_for(barrier: Barrier, floors: [Cm], gate: Size, neighbor: Size) -> Bool {
+  if not is_cramped_by(barrier, floors, gate, neighbor) { return false }
+  is_standoff =
+    barrier.gates[neighbor].phase is :resting and is_cramped_by(barrier, floors, neighbor, gate)
+  not is_standoff or goes_first(barrier, neighbor, gate)
+}
+
+// The more open gate has the longer order. In a level row, every other gate goes at once.
+fn goes_first(barrier: Barrier, gate: Size, neighbor: Size) -> Bool {
+  lead_cm = barrier.gates[gate].span.high - barrier.gates[neighbor].span.high
+  lead_cm > 0 or (lead_cm == 0 and gate % 2 == 0)
 }
 
 // Returns whether this neighbor keeps a gate both from the shortest order and from its floor.

@@ -134,3 +134,7 @@ test "what's printed is what happened" (sketch: DrillSketch) with scenarios {
 test "what's printed is what happened when faults meet" with scenarios {
   check_printed(sketches.busy(each(0..100)), each(Closure.all))
 }
+
+test "what's printed is what happened when a site sets a shortest order" with scenarios {
+  check_printed(sketches.sparing(each(0..30)), each(Closure.all))
+}

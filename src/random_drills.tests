@@ -185,16 +185,42 @@ fn Onlooker.movable(self) -> List<Size> {
   found
 }
 
+fn Onlooker.is_worth_a_start(self, at: Size) -> Bool {
+  @order_cm(at) >= @site.shortest_order_cm or @gates[at].span.high - @order_cm(at) == @floors[at]
+}
+
+// Returns the neighbors that a gate would have to wait for, even if the other one were shut.
+fn Onlooker.in_the_way(self, at: Size) -> List<Size> {
+  var found = List<Size>()
+  for neighbor in max(0, at - 1)..min(at + 2, @gates.size) {
+    room_cm =
+      @gates[at].span.high - @gates[neighbor].span.high + @sketch.allowed_cm(min(at, neighbor))
+    is_enough = room_cm >= @site.shortest_order_cm or @gates[at].span.high - room_cm <= @floors[at]
+    if neighbor != at and not is_enough { found.push(neighbor) }
+  }
+
+  found
+}
+
+fn Onlooker.ends_a_standoff(self, at: Size) -> Bool {
+  @in_the_way(at).all(neighbor => {
+    other = @gates[neighbor]
+    other.motor_on_since is none
+      and not other.is_silent
+      and not other.is_given_up
+      and @in_the_way(neighbor).has(at)
+      and (@gates[at].span.high, neighbor % 2) > (other.span.high, at % 2)
+  })
+}
+
 fn Onlooker.ready(self, second: Int) -> List<Size> {
   movable = @movable()
-  ready = movable.filter(at => {
-    @order_cm(at) >= @site.shortest_order_cm or @gates[at].span.high - @order_cm(at) == @floors[at]
-  })
-
+  ready = movable.filter(at => @is_worth_a_start(at) or @ends_a_standoff(at))
   if not ready.is_empty() or movable.is_empty() or not @has_nothing_to_await(second) {
     return ready
   }
 
+  expect @gates.any(gate => gate.is_silent)
   [movable.sorted_by(at => (-@gates[at].span.high, at))[0]]
 }
 

@@ -278,3 +278,29 @@ test "a gate waits until it can make its last short order in one movement" with 
   given = orders(each("", "--rolling"), drill_with(site, [jam("West", :main, 55)]))
   expect given.filter(order => order.contains("East")) == ["0:27  East is ordered from 35 to 25"]
 }
+
+// No gate has room for more than 10 cm at first. Once its neighbors have had that, B has 20.
+test "of two neighbors that wait for each other, just one is given a short order" with scenarios {
+  site = sparing(["A", "B", "C"], [30, 30, 30], shortest_order_cm: 20)
+  drill = drill_with(Site { ..site, max_difference_cm: 10 })
+  expect orders(each("", "--rolling"), drill) == [
+    "0:00  A is ordered from 30 to 20",
+    "0:00  C is ordered from 30 to 20",
+    "0:12  B is ordered from 30 to 10",
+    "0:34  A is ordered from 20 to 0",
+    "0:34  C is ordered from 20 to 0",
+    "0:56  B is ordered from 10 to 0",
+  ]
+}
+
+test "the more open of the two goes first, even if none of their orders can be long enough"
+    with scenarios {
+  site = sparing(["West", "East"], [18, 20], shortest_order_cm: 25)
+  expect orders(each("", "--rolling"), drill_with(Site { ..site, max_difference_cm: 5 })) == [
+    "0:00  East is ordered from 20 to 13",
+    "0:09  West is ordered from 18 to 8",
+    "0:21  East is ordered from 13 to 3",
+    "0:33  West is ordered from 8 to 0",
+    "0:43  East is ordered from 3 to 0",
+  ]
+}
