@@ -23,6 +23,8 @@ fn ready_gates(barrier: Barrier, awaits_sensor: Bool) -> List<Size> {
   claim if result.is_empty() and barrier.is_still() and not awaits_sensor { is_settled(barrier) }
 
   movable = movable_gates(barrier)
+  if movable.is_empty() or barrier.site.shortest_order_cm == 1 { return movable }
+
   floors = lowest_openings(barrier, counts_silent: false)
   ready = movable.filter(gate => not waits_for_room(barrier, floors, gate))
   if not ready.is_empty() or awaits_sensor or not barrier.is_still() { return ready }
