@@ -22,6 +22,33 @@ fn ready_gates(barrier: Barrier, awaits_sensor: Bool) -> List<Size> {
   claim every gate in result { result.count(each => each == gate) == 1 }
   claim if result.is_empty() and barrier.is_still() and not awaits_sensor { is_settled(barrier) }
 
+  // An order that's long enough, or that closes its gate, is never held back.
+  claim every gate in 0..barrier.gates.size {
+    if barrier.next_target(gate) is some(target) and target <= far_enough(barrier, gate) {
+      result.has(gate)
+    }
+  }
+
+  // Any other order is held back, unless it takes its gate as low as it can ever go, a neighbor is
+  // waiting for this gate, or the drill would otherwise end.
+  claim every gate in result {
+    barrier.next_target(gate) is some(target)
+      and (target <= far_enough(barrier, gate)
+        or target == lowest_openings(barrier, counts_silent: false)[gate]
+        or block_each_other(barrier, gate, gate - 1)
+        or block_each_other(barrier, gate, gate + 1)
+        or (result.size == 1 and barrier.is_still() and not awaits_sensor))
+  }
+
+  // The harm is a start that a little patience would have saved. An order is only too short if it
+  // still would be once every moving or ready neighbor had arrived.
+  claim every gate in result {
+    barrier.next_target(gate) is some(target)
+      and (target <= far_enough(barrier, gate)
+        or stays_in_the_way(barrier, result, gate, gate - 1)
+        or stays_in_the_way(barrier, result, gate, gate + 1))
+  }
+
   movable = movable_gates(barrier)
   if movable.is_empty() or barrier.site.shortest_order_cm == 1 { return movable }
 
@@ -32,6 +59,28 @@ fn ready_gates(barrier: Barrier, awaits_sensor: Bool) -> List<Size> {
   // What's left is held up by a silent sensor. One gate goes alone, as it may make room for others.
   most_open = movable.min_by(gate => -barrier.gates[gate].span.high) else return []
   [most_open]
+}
+
+// The highest target of an order that isn't too short.
+spec fn far_enough(barrier: Barrier, gate: Size) -> Int {
+  max(0, barrier.gates[gate].span.high - barrier.site.shortest_order_cm)
+}
+
+spec fn is_too_high_for(barrier: Barrier, gate: Size, neighbor: Size, opening: Cm) -> Bool {
+  opening - far_enough(barrier, gate) > barrier.site.allowed_cm(min(gate, neighbor))
+}
+
+spec fn block_each_other(barrier: Barrier, gate: Size, neighbor: Int) -> Bool {
+  barrier.gates.get(neighbor) is some(other)
+    and other.phase is :resting
+    and is_too_high_for(barrier, gate, neighbor, other.span.high)
+    and is_too_high_for(barrier, neighbor, gate, barrier.gates[gate].span.high)
+}
+
+spec fn stays_in_the_way(barrier: Barrier, ready: [Size], gate: Size, neighbor: Int) -> Bool {
+  other = barrier.gates.get(neighbor) else return false
+  soon = if other.phase is :starting | :running { other.span.low } else { other.span.high }
+  not ready.has(neighbor) and is_too_high_for(barrier, gate, neighbor, soon)
 }
 
 // A gate's floor is the lowest that the gates that were given up will ever let it go, or else 0.
