@@ -57,6 +57,13 @@ for option in "" --rolling; do
   [ "$(grep -c 'closed at' out)" = 1000 ]
 done
 
+# Every order is to be a whole step, though neighbors may only differ by a fifth of that.
+sed 's/"max_difference_cm": 50/"max_difference_cm": 10, "shortest_order_cm": 50/' drill.json > tight.json
+for option in "" --rolling; do
+  expect_exit 0 "$PROGRAM" $option tight.json
+  [ "$(grep -c 'closed at' out)" = 1000 ]
+done
+
 # The largest numbers that a drill file may have.
 write_drill 3 1000000000 1000000000 1000000000 1000000000
 expect_exit 0 "$PROGRAM" drill.json
@@ -65,3 +72,6 @@ expect_text out '1000000000 of 1000000000 cm'
 # Rolling, G1's backup drive starts only 9 seconds after G2, which takes 60 to travel.
 expect_exit 0 "$PROGRAM" --rolling drill.json
 expect_text out ' 150000000 of 1000000000 cm'
+
+sed 's/"step_cm"/"shortest_order_cm": 1000000000, &/' drill.json > longest.json
+for option in "" --rolling; do expect_exit 0 "$PROGRAM" $option longest.json; done
