@@ -1,7 +1,7 @@
 # Storm Barrier Closing Drill
 
 `barrier-drill` closes a simulated row of sea gates before a predicted water level arrives. In each
-stage, every gate that safely can is ordered one short step down. The gates move at the same time,
+stage, every gate that has the room is ordered one short step down. The gates move at the same time,
 each followed by a task of its own, and their motors start as power allows. A gate that sticks is
 tried on its backup drive, and the others are replanned around one that stays stuck or goes silent.
 With `--rolling`, the same drill runs with no stages.
@@ -34,8 +34,8 @@ It isn't always quicker, since it can take more motor starts, each with its full
 power. So run a drill both ways.
 
 - Orders are given in every second. A gate is ready if its motor is off, it's neither silent nor
-  given up, and it can safely go down by at least 1 cm. That may be in the very second that it or a
-  neighbor reports, or that it turns to its backup drive.
+  given up, and it can safely go down by an order that isn't too short. That may be in the very
+  second that it or a neighbor reports, or that it turns to its backup drive.
 - An order goes as far as it would in a stage, and isn't lengthened once given. A moving or silent
   neighbor counts as at the top of its movement.
 - Ready gates are offered power by the time that they still need, longest first, and in row order on
@@ -50,6 +50,21 @@ movement, and a `v`:
       2:00  Openings, cm:   300v 300v 280v 290v 300  350?
 
 The other lines, the wait for sensors, the report and the exit codes follow the same rules both ways.
+
+## Sparing the motors
+Every start wears a motor, so a site may set `shortest_order_cm`. An order that would be shorter isn't
+given, on either drive, and its gate waits for its neighbors to make room. Meanwhile it takes no
+power, and nothing is printed for it. In stages, it sits out any stage that begins with its order too
+short. Rolling, it's ready in the very second that its order is long enough.
+
+An order that takes a gate to 0 cm is given, however short. So that no gate is left more open than it
+has to be, a short order is also given:
+
+- if it takes the gate as low as the gates that were given up will ever let it go.
+- to one of two neighbors that are each waiting for the other. That takes a pair whose allowed
+  difference is less than the shortest order.
+- if the drill would otherwise end, with a gate still waiting on a silent sensor. That's after the
+  water has arrived, so gates near a silent one can be more open to the water than the plan says.
 
 ## Waiting for a silent sensor
 A sensor's wait begins in the second of its "sensor is silent" line, and is over
@@ -71,6 +86,7 @@ numbers are whole.
 | `barrier.available_kw` | The power for all the motors |
 | `barrier.max_difference_cm` | How far apart neighboring gates may be |
 | `barrier.step_cm` | The longest movement in one order |
+| `barrier.shortest_order_cm` | The shortest movement that's worth starting a motor for. From 1 to `step_cm`, and 1 if left out |
 | `barrier.patience_seconds` | How late a gate may be before its motor is stopped. 5 if left out |
 | `barrier.sensor_wait_seconds` | How long a silent sensor is waited for, even after the water has arrived. From 0 to 86,400, and 300 if left out |
 | `barrier.gates` | The row, in order. Each has a `name`, an `opening_cm` (0 is closed) and a `main` drive, and may have a `backup` drive and its own `max_difference_to_next_cm` |
@@ -80,7 +96,7 @@ numbers are whole.
 | a fault of `"type": "silence"` | That `gate`'s sensor is silent at `from_second`, and back at `until_second` if there is one |
 
 ## How sure it is
-The proofs hold for any barrier, and those of 1 to 8 hold both in stages and when rolling. They're
+The proofs hold for any barrier, and all but 9 and 10 hold both in stages and when rolling. They're
 about what the worker knows and orders, and that this matches the simulated gates is only tested.
 The numbers are those of the rules in NOTES.md.
 
@@ -98,9 +114,10 @@ The numbers are those of the rules in NOTES.md.
    or if it has none. Only tested: that a sound drive is never stopped early, and so blamed.
 5. **The others close as far as they may.** Proved: a drill only ends once no gate can move, and each
    is then where the last plan announced says, or shut if there was none. A silent gate counts as at
-   its widest. No safe ending has any gate lower, unless it moves a stuck or silent one. An order for
-   a resting, open gate is only refused if a neighbor or the power rules it out. Only tested: that each
-   plan is printed rightly, and before any order that needs it.
+   its widest. No safe ending has any gate lower, unless it moves a stuck or silent one. That holds
+   whatever the shortest order is. An order for a resting, open gate is only refused if a neighbor or
+   the power rules it out, and only put off if it's too short. Only tested: that each plan is printed
+   rightly, and before any order that needs it.
 6. **The report shows no gate as more closed than it is.** Proved, given the worker's results: each
    gate's row has the whole range that it may be in, at both times, and its pair's own limit. No gate
    is called closed, and nor is the barrier, while it may be open. A drill that runs exits with 0 just
@@ -116,11 +133,20 @@ The numbers are those of the rules in NOTES.md.
    tested: that a drill does end, and in the first second that it may.
 9. **Rolling, no ready gate waits for power that's there.** Proved: the gates that are chosen to start
    are ready and fit the power together, and no other ready gate could start on what they leave. A
-   start takes just its own power, and makes no other gate ready. Only tested: that the worker makes
-   this choice in every second and starts those gates, and the order in which power is offered.
+   start takes just its own power, and changes no other gate's order. Only tested: that it makes no
+   other gate ready, that the worker makes this choice in every second and starts those gates, and the
+   order in which power is offered.
 10. **Both ways leave the same openings.** Proved: two endings with no sensor silent have each gate at
     the same opening, provided that neither took a gate below where it was given up in the other.
     Only tested: that real drills meet that condition, which rests on the simulated jams.
+11. **No short order that could have waited.** Proved: a gate is only ready with too short an order if
+    that would still be too short once every moving or ready neighbor had arrived. Even then, the
+    order takes it as low as it can ever go, or it and a neighbor block each other, or it's the only
+    ready gate, with every motor off and no sensor awaited. Only tested: that those orders are given
+    as soon as they may be and to the right gate, and that the worker starts just the gates chosen.
+12. **A waiting gate holds up no other.** Proved: a gate whose order is long enough, or closes it, is
+    always ready. A stage has just the ready gates, and a rolling closure offers power to no other.
+    Only tested: that two neighbors never wait for each other.
 
 Also proved: a drill that's accepted begins with its neighbors close enough, and has the power to
 start each drive. The limits that the worker keeps to are the ones that were read from the file.
@@ -130,9 +156,10 @@ Checked as it runs: the rest of the drill file is valid, a reported position is 
 movement, every motor is off when a stage ends, a rolling closure calls no gate's task while it's busy,
 and just the gates that are shut have a closing time.
 
-Besides examples, the tests run generated drills of up to six gates, with up to three jams to a drive
-and three silences to a sensor, both ways. Each event is checked against the rules and the real
-openings, each plan, line of openings, ending, last second and turn for power against a slow model,
-the simulator's measurements against another, and what the command prints against what happened. In
-a rolling drill, the order of events within each second is checked too. How soon a jam is noticed,
-`--speed` and waits of over 300 seconds are only tested by examples.
+Besides examples, the tests run generated drills of up to six gates, with up to three jams to a
+drive and three silences to a sensor, both ways, with and without a shortest order. Each event is
+checked against the rules and the real openings, each plan, line of openings, ending, last second
+and turn for power against a slow model, the simulator's measurements against another, and what the
+command prints against what happened. In a rolling drill, the order of events within each second is
+checked too. How soon a jam is noticed, `--speed` and waits of over 300 seconds are only tested by
+examples.
