@@ -64,7 +64,8 @@ has to be, a short order is also given:
 - to one of two neighbors that are each waiting for the other. That takes a pair whose allowed
   difference is less than the shortest order.
 - if the drill would otherwise end, with a gate still waiting on a silent sensor. That's after the
-  water has arrived, so gates near a silent one can be more open to the water than the plan says.
+  water has arrived, so gates can be far more open to the water than the plan says. Each may be
+  waiting for the one before it, so one silent sensor can hold a whole row open until then.
 
 ## Waiting for a silent sensor
 A sensor's wait begins in the second of its "sensor is silent" line, and is over
@@ -100,6 +101,10 @@ The proofs hold for any barrier, and all but 9 and 10 hold both in stages and wh
 about what the worker knows and orders, and that this matches the simulated gates is only tested.
 The numbers are those of the rules in NOTES.md.
 
+For 9, 11 and 12, what's proved is the choice of which gates to start. It's only tested that the
+worker makes that choice whenever it should, tells it rightly whether a sensor is still awaited,
+starts just those gates, and orders each as far as the choice assumed.
+
 1. **Neighbors stay close.** Proved: no order could put neighbors further apart than is allowed,
    wherever along its order each stops, and the worker starts no motor without such an order.
 2. **A silent gate may be anywhere along its order.** Proved: it's taken to be, and gets no other
@@ -115,38 +120,37 @@ The numbers are those of the rules in NOTES.md.
 5. **The others close as far as they may.** Proved: a drill only ends once no gate can move, and each
    is then where the last plan announced says, or shut if there was none. A silent gate counts as at
    its widest. No safe ending has any gate lower, unless it moves a stuck or silent one. That holds
-   whatever the shortest order is. An order for a resting, open gate is only refused if a neighbor or
-   the power rules it out, and only put off if it's too short. Only tested: that each plan is printed
-   rightly, and before any order that needs it.
+   whatever the shortest order is, but only when the drill ends, which may be long after the water
+   arrives. An order for a resting, open gate is only refused if a neighbor or the power rules it
+   out. Only tested: that each plan is printed rightly, and before any order that needs it.
 6. **The report shows no gate as more closed than it is.** Proved, given the worker's results: each
    gate's row has the whole range that it may be in, at both times, and its pair's own limit. No gate
-   is called closed, and nor is the barrier, while it may be open. A drill that runs exits with 0 just
-   if every gate is shut, and was by the time that the water arrived. Only tested: noting the openings
-   as the water arrives and the second at which each gate closes, the measured gaps and load, the
-   table's headings and layout, and the verdict's wording and numbers.
-7. **A silent sensor gets its whole wait.** Proved: if a drill ends with a sensor silent, then by the
-   worker's last look at the time, the water has arrived and the site's whole wait has passed since
-   the second that was noted for that sensor. Only tested: that those two seconds are the drill's
-   last and that of the sensor's latest "sensor is silent" line, and the timeline's last line.
+   is called closed, and nor is the barrier, while it may be open. A drill that runs exits with 0 if
+   every gate was shut by the time that the water arrived, and otherwise it doesn't. Only tested:
+   noting the openings as the water arrives and the second at which each gate closes, the measured
+   gaps and load, the table's headings and layout, and the verdict's wording and numbers.
+7. **A silent sensor gets its whole wait.** Proved: going by the times that the worker noted, a drill
+   only ends with a sensor silent once the water has arrived and that sensor's whole wait has passed.
+   Only tested: that it notes the right times, and the timeline's last line.
 8. **A drill ends.** Proved: the worker finds nothing left to wait for once the water has arrived and
    every noted wait is over, and noting a sensor that's still silent doesn't put its wait off. Only
    tested: that a drill does end, and in the first second that it may.
 9. **Rolling, no ready gate waits for power that's there.** Proved: the gates that are chosen to start
    are ready and fit the power together, and no other ready gate could start on what they leave. A
    start takes just its own power, and changes no other gate's order. Only tested: that it makes no
-   other gate ready, that the worker makes this choice in every second and starts those gates, and the
-   order in which power is offered.
+   other gate ready, and the order in which power is offered.
 10. **Both ways leave the same openings.** Proved: two endings with no sensor silent have each gate at
     the same opening, provided that neither took a gate below where it was given up in the other.
     Only tested: that real drills meet that condition, which rests on the simulated jams.
-11. **No short order that could have waited.** Proved: a gate is only ready with too short an order if
+11. **No short order that could have waited.** Proved: a gate is only chosen for too short an order if
     that would still be too short once every moving or ready neighbor had arrived. Even then, the
     order takes it as low as it can ever go, or it and a neighbor block each other, or it's the only
     ready gate, with every motor off and no sensor awaited. Only tested: that those orders are given
-    as soon as they may be and to the right gate, and that the worker starts just the gates chosen.
-12. **A waiting gate holds up no other.** Proved: a gate whose order is long enough, or closes it, is
-    always ready. A stage has just the ready gates, and a rolling closure offers power to no other.
-    Only tested: that two neighbors never wait for each other.
+    as soon as they may be, and to the right gate.
+12. **A waiting gate takes no power from the others.** Proved: a gate whose order is long enough, or
+    closes it, is always ready. A stage has just the ready gates, and a rolling closure offers power
+    to no other. A waiting gate does still limit how far its neighbors may go, so they may have to
+    wait too. Only tested: that two neighbors never wait for each other.
 
 Also proved: a drill that's accepted begins with its neighbors close enough, and has the power to
 start each drive. The limits that the worker keeps to are the ones that were read from the file.
