@@ -20,6 +20,18 @@ pub fn site_with(openings: [Cm], available_kw: Int = 1000) -> Site {
   Site { available_kw, max_difference_cm: 30, step_cm: 20, gates }
 }
 
+// Gates named G1, G2 and so on, with no backup drives and power for 20 starts. They move 50 cm at a
+// time, which takes 28 seconds, and may be 50 cm apart.
+pub fn heavy_site(openings: [Cm]) -> Site {
+  gates = List.filled_by(openings.size, at => Gate {
+    name: "G{at + 1}",
+    opening_cm: openings[at],
+    main: Drive { cm_per_minute: 120, start_kw: 150, start_seconds: 3, run_kw: 55 },
+  })
+
+  Site { available_kw: 3000, max_difference_cm: 50, step_cm: 50, gates }
+}
+
 // A drill file for two gates. Only West has a backup drive.
 pub const two_gates: Str = `
   {
@@ -39,6 +51,11 @@ pub const two_gates: Str = `
 
 pub fn drill_with(barrier: Site, faults: List<Fault> = [], arrives_at_second: Int = 600) -> Drill {
   Drill { water: Water { level_cm: 300, arrives_at_second }, barrier, faults }
+}
+
+// The same with higher water, for a heavy site.
+pub fn heavy_drill(barrier: Site, faults: List<Fault> = [], arrives_at_second: Int = 600) -> Drill {
+  Drill { water: Water { level_cm: 320, arrives_at_second }, barrier, faults }
 }
 
 pub fn jam(gate: Str, drive: Role, at_cm: Cm) -> Fault { :jam(Jam { gate, drive, at_cm }) }

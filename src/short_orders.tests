@@ -4,7 +4,7 @@ import server/scenarios { CommandResult, run_command }
 import ./drill { Drill }
 import ./main
 import ./rolling { expect_result, site_named }
-import ./samples { backup_drive, drill_with, jam, silence }
+import ./samples { backup_drive, drill_with, heavy_drill, heavy_site, jam, silence }
 import ./site { Cm, Drive, Site }
 
 // Gates that move 25 cm at a time, and may be 30 cm apart.
@@ -303,4 +303,224 @@ test "the more open of the two goes first, even if none of their orders can be l
     "0:33  West is ordered from 8 to 0",
     "0:43  East is ordered from 3 to 0",
   ]
+}
+
+// Each gate is 1 cm lower than the one before, and so 1 cm short of the room for an order.
+fn slope(gate_count: Size, first_cm: Cm) -> Site {
+  Site { ..heavy_site(List.filled_by(gate_count, at => first_cm - at)), shortest_order_cm: 50 }
+}
+
+test "one dead sensor doesn't keep the rest of the row from the plan" with scenarios {
+  drill = heavy_drill(slope(20, first_cm: 400), [silence("G1", 0)], arrives_at_second: 900)
+  stdout = """
+      0:00  Water at 320 cm is due at 15:00.
+      0:00  Openings, cm:   400  399  398  397  396  395  394  393  392  391  390  389  388  387  386  385  384  383  382  381
+      0:33  G1's sensor is silent. It may be anywhere from 350 to 400 cm.
+      0:33  New plan, to:   400  350  300  250  200  150  100   50    0    0    0    0    0    0    0    0    0    0    0    0
+      0:33  Stage 1 done:   400? 399  349  397  347  395  345  393  343  391  341  389  339  387  337  385  335  383  333  381
+      1:01  Stage 2 done:   400? 350  349  347  347  345  345  343  343  341  341  339  339  337  337  335  335  333  333  331
+      1:29  Stage 3 done:   400? 350  300  347  297  345  295  343  293  341  291  339  289  337  287  335  285  333  283  331
+      1:57  Stage 4 done:   400? 350  300  297  297  295  295  293  293  291  291  289  289  287  287  285  285  283  283  281
+      2:25  Stage 5 done:   400? 350  300  250  247  295  245  293  243  291  241  289  239  287  237  285  235  283  233  281
+      2:53  Stage 6 done:   400? 350  300  250  247  245  245  243  243  241  241  239  239  237  237  235  235  233  233  231
+      3:21  Stage 7 done:   400? 350  300  250  200  245  195  243  193  241  191  239  189  237  187  235  185  233  183  231
+      3:49  Stage 8 done:   400? 350  300  250  200  195  195  193  193  191  191  189  189  187  187  185  185  183  183  181
+      4:17  Stage 9 done:   400? 350  300  250  200  150  145  193  143  191  141  189  139  187  137  185  135  183  133  181
+      4:45  Stage 10 done:  400? 350  300  250  200  150  145  143  143  141  141  139  139  137  137  135  135  133  133  131
+      5:13  Stage 11 done:  400? 350  300  250  200  150  100  143   93  141   91  139   89  137   87  135   85  133   83  131
+      5:41  Stage 12 done:  400? 350  300  250  200  150  100   93   93   91   91   89   89   87   87   85   85   83   83   81
+      6:09  Stage 13 done:  400? 350  300  250  200  150  100   50   43   91   41   89   39   87   37   85   35   83   33   81
+      6:37  Stage 14 done:  400? 350  300  250  200  150  100   50   43   41   41   39   39   37   37   35   35   33   33   31
+      7:02  Stage 15 done:  400? 350  300  250  200  150  100   50    0    0    0    0    0    0    0    0    0    0    0    0
+     15:00  The water arrives.
+     15:00  The wait for silent sensors is over.
+
+    Gate  Open to the water   Opening left  Widest gap to next  State
+    G1        350 to 400 cm  350 to 400 cm         49 of 50 cm  sensor silent, really at 350 cm
+    G2               350 cm         350 cm         50 of 50 cm  held by a neighbor
+    G3               300 cm         300 cm         50 of 50 cm  held by a neighbor
+    G4               250 cm         250 cm         50 of 50 cm  held by a neighbor
+    G5               200 cm         200 cm         50 of 50 cm  held by a neighbor
+    G6               150 cm         150 cm         50 of 50 cm  held by a neighbor
+    G7               100 cm         100 cm         50 of 50 cm  held by a neighbor
+    G8                50 cm          50 cm         50 of 50 cm  held by a neighbor
+    G9                 0 cm           0 cm         48 of 50 cm  closed at 7:02
+    G10                0 cm           0 cm         50 of 50 cm  closed at 7:01
+    G11                0 cm           0 cm         48 of 50 cm  closed at 7:01
+    G12                0 cm           0 cm         50 of 50 cm  closed at 7:00
+    G13                0 cm           0 cm         48 of 50 cm  closed at 7:00
+    G14                0 cm           0 cm         50 of 50 cm  closed at 6:59
+    G15                0 cm           0 cm         48 of 50 cm  closed at 6:59
+    G16                0 cm           0 cm         50 of 50 cm  closed at 6:58
+    G17                0 cm           0 cm         48 of 50 cm  closed at 6:58
+    G18                0 cm           0 cm         50 of 50 cm  closed at 6:57
+    G19                0 cm           0 cm         48 of 50 cm  closed at 6:57
+    G20                0 cm           0 cm                      closed at 6:56
+
+    Peak load: 1800 of 3000 kW.
+    NOT CLOSED: 8 gates may still be open.
+
+    """
+  expect_result("drill.json", drill, CommandResult { exit_code: 1, stdout })
+}
+
+test "a sound row doesn't set off one gate after another" with scenarios {
+  drill = heavy_drill(slope(20, first_cm: 400), arrives_at_second: 900)
+  stdout = """
+      0:00  Water at 320 cm is due at 15:00.
+      0:00  Openings, cm:   400  399  398  397  396  395  394  393  392  391  390  389  388  387  386  385  384  383  382  381
+      1:00  Openings, cm:   350v 349  349v 347  347v 345  345v 343  343v 341  341v 339  339v 337  337v 335  335v 333  333v 331
+      2:00  Openings, cm:   300v 299  299v 297  297v 295  295v 293  293v 291  291v 289  289v 287  287v 285  285v 283  283v 281
+      3:00  Openings, cm:   250v 249  249v 247  247v 245  245v 243  243v 241  241v 239  239v 237  237v 235  235v 233  233v 231
+      4:00  Openings, cm:   200v 199  199v 197  197v 195  195v 193  193v 191  191v 189  189v 187  187v 185  185v 183  183v 181
+      5:00  Openings, cm:   150v 149  149v 147  147v 145  145v 143  143v 141  141v 139  139v 137  137v 135  135v 133  133v 131
+      6:00  Openings, cm:   100v  99   99v  97   97v  95   95v  93   93v  91   91v  89   89v  87   87v  85   85v  83   83v  81
+      7:00  Openings, cm:     0    0    0    0    0    0    0    0    0    0    0    0    0    0    0    0    0    0    0    0
+
+    Gate  Open to the water  Opening left  Widest gap to next  State
+    G1                 0 cm          0 cm         49 of 50 cm  closed at 7:00
+    G2                 0 cm          0 cm         50 of 50 cm  closed at 7:00
+    G3                 0 cm          0 cm         48 of 50 cm  closed at 7:00
+    G4                 0 cm          0 cm         50 of 50 cm  closed at 6:59
+    G5                 0 cm          0 cm         48 of 50 cm  closed at 6:59
+    G6                 0 cm          0 cm         50 of 50 cm  closed at 6:58
+    G7                 0 cm          0 cm         48 of 50 cm  closed at 6:58
+    G8                 0 cm          0 cm         50 of 50 cm  closed at 6:57
+    G9                 0 cm          0 cm         48 of 50 cm  closed at 6:57
+    G10                0 cm          0 cm         50 of 50 cm  closed at 6:56
+    G11                0 cm          0 cm         48 of 50 cm  closed at 6:56
+    G12                0 cm          0 cm         50 of 50 cm  closed at 6:55
+    G13                0 cm          0 cm         48 of 50 cm  closed at 6:55
+    G14                0 cm          0 cm         50 of 50 cm  closed at 6:54
+    G15                0 cm          0 cm         48 of 50 cm  closed at 6:54
+    G16                0 cm          0 cm         50 of 50 cm  closed at 6:53
+    G17                0 cm          0 cm         48 of 50 cm  closed at 6:53
+    G18                0 cm          0 cm         50 of 50 cm  closed at 6:52
+    G19                0 cm          0 cm         48 of 50 cm  closed at 6:52
+    G20                0 cm          0 cm                      closed at 6:51
+
+    Peak load: 3000 of 3000 kW.
+    CLOSED IN TIME, with 8:00 to spare.
+
+    """
+  expect_result("--rolling drill.json", drill, CommandResult { exit_code: 0, stdout })
+}
+
+test "a gate doesn't wait for a neighbor that's waiting itself" with scenarios {
+  drill = heavy_drill(slope(4, first_cm: 100), arrives_at_second: 120)
+  stdout = """
+      0:00  Water at 320 cm is due at 2:00.
+      0:00  Openings, cm:   100   99   98   97
+      0:00  G1 is ordered from 100 to 50 cm on its main drive.
+      0:00  G3 is ordered from 98 to 49 cm on its main drive.
+      0:28  G1 reports 50 cm.
+      0:28  G3 reports 49 cm.
+      0:28  Stage 1 done:    50   99   49   97
+      0:28  G2 is ordered from 99 to 49 cm on its main drive.
+      0:28  G4 is ordered from 97 to 47 cm on its main drive.
+      0:56  G2 reports 49 cm.
+      0:56  G4 reports 47 cm.
+      0:56  Stage 2 done:    50   49   49   47
+      0:56  G1 is ordered from 50 to 0 cm on its main drive.
+      0:56  G2 is ordered from 49 to 0 cm on its main drive.
+      0:56  G3 is ordered from 49 to 0 cm on its main drive.
+      0:56  G4 is ordered from 47 to 0 cm on its main drive.
+      1:23  G4 reports 0 cm.
+      1:24  G1 reports 0 cm.
+      1:24  G2 reports 0 cm.
+      1:24  G3 reports 0 cm.
+      1:24  Stage 3 done:     0    0    0    0
+
+    Gate  Open to the water  Opening left  Widest gap to next  State
+    G1                 0 cm          0 cm         49 of 50 cm  closed at 1:24
+    G2                 0 cm          0 cm         50 of 50 cm  closed at 1:24
+    G3                 0 cm          0 cm         48 of 50 cm  closed at 1:24
+    G4                 0 cm          0 cm                      closed at 1:23
+
+    Peak load: 600 of 3000 kW.
+    CLOSED IN TIME, with 0:36 to spare.
+
+    """
+  expect_result("-v drill.json", drill, CommandResult { exit_code: 0, stdout })
+}
+
+test "a gate stops waiting in the second that its neighbor falls silent" with scenarios {
+  site = Site { ..heavy_site([150, 150, 150]), max_difference_cm: 60, shortest_order_cm: 20 }
+  drill = heavy_drill(site, [silence("G1", 0, 100)], arrives_at_second: 200)
+  stdout = """
+      0:00  Water at 320 cm is due at 3:20.
+      0:00  Openings, cm:   150  150  150
+      0:00  G1 is ordered from 150 to 100 cm on its main drive.
+      0:00  G2 is ordered from 150 to 100 cm on its main drive.
+      0:00  G3 is ordered from 150 to 100 cm on its main drive.
+      0:28  G2 reports 100 cm.
+      0:28  G3 reports 100 cm.
+      0:28  G3 is ordered from 100 to 50 cm on its main drive.
+      0:33  G1's sensor is silent. It may be anywhere from 100 to 150 cm.
+      0:33  New plan, to:   150   90   30
+      0:33  G2 is ordered from 100 to 90 cm on its main drive.
+      0:41  G2 reports 90 cm.
+      0:56  G3 reports 50 cm.
+      0:56  G3 is ordered from 50 to 30 cm on its main drive.
+      1:00  Openings, cm:   150?  90   50v
+      1:09  G3 reports 30 cm.
+      1:40  G1's sensor is back, and reports 100 cm.
+      1:40  G1 reports 100 cm.
+      1:40  New plan, to:     0    0    0
+      1:40  G1 is ordered from 100 to 50 cm on its main drive.
+      1:40  G2 is ordered from 90 to 40 cm on its main drive.
+      2:00  Openings, cm:   100v  90v  30
+      2:08  G1 reports 50 cm.
+      2:08  G2 reports 40 cm.
+      2:08  G1 is ordered from 50 to 0 cm on its main drive.
+      2:08  G2 is ordered from 40 to 0 cm on its main drive.
+      2:08  G3 is ordered from 30 to 0 cm on its main drive.
+      2:26  G3 reports 0 cm.
+      2:31  G2 reports 0 cm.
+      2:36  G1 reports 0 cm.
+      2:36  Openings, cm:     0    0    0
+
+    Gate  Open to the water  Opening left  Widest gap to next  State
+    G1                 0 cm          0 cm         10 of 60 cm  closed at 2:36
+    G2                 0 cm          0 cm         60 of 60 cm  closed at 2:31
+    G3                 0 cm          0 cm                      closed at 2:26
+
+    Peak load: 450 of 3000 kW.
+    CLOSED IN TIME, with 0:44 to spare.
+
+    """
+  expect_result("--rolling -v drill.json", drill, CommandResult { exit_code: 0, stdout })
+}
+
+test "in a level row with too little room, the first and third gates go first" with scenarios {
+  site = Site { ..heavy_site([60, 60, 60]), max_difference_cm: 30, shortest_order_cm: 40 }
+  drill = heavy_drill(site, arrives_at_second: 120)
+  stdout = """
+      0:00  Water at 320 cm is due at 2:00.
+      0:00  Openings, cm:   60  60  60
+      0:00  G1 is ordered from 60 to 30 cm on its main drive.
+      0:00  G3 is ordered from 60 to 30 cm on its main drive.
+      0:18  G1 reports 30 cm.
+      0:18  G3 reports 30 cm.
+      0:18  G2 is ordered from 60 to 10 cm on its main drive.
+      0:46  G2 reports 10 cm.
+      0:46  G1 is ordered from 30 to 0 cm on its main drive.
+      0:46  G3 is ordered from 30 to 0 cm on its main drive.
+      0:46  G2 is ordered from 10 to 0 cm on its main drive.
+      0:54  G2 reports 0 cm.
+      1:00  Openings, cm:   30v  0  30v
+      1:04  G1 reports 0 cm.
+      1:04  G3 reports 0 cm.
+      1:04  Openings, cm:    0   0   0
+
+    Gate  Open to the water  Opening left  Widest gap to next  State
+    G1                 0 cm          0 cm         30 of 30 cm  closed at 1:04
+    G2                 0 cm          0 cm         30 of 30 cm  closed at 0:54
+    G3                 0 cm          0 cm                      closed at 1:04
+
+    Peak load: 450 of 3000 kW.
+    CLOSED IN TIME, with 0:56 to spare.
+
+    """
+  expect_result("--rolling -v drill.json", drill, CommandResult { exit_code: 0, stdout })
 }
