@@ -20,7 +20,9 @@ fn ready_gates(barrier: Barrier, awaits_sensor: Bool) -> List<Size> {
   }
 
   claim every gate in result { result.count(each => each == gate) == 1 }
-  claim if result.is_empty() and barrier.is_still() and not awaits_sensor { is_settled(barrier) }
+
+  // The row never stands idle while a gate could still go down, whichever sensors are silent.
+  claim if result.is_empty() and barrier.is_still() { is_settled(barrier) }
 
   // An order that's long enough, or that closes its gate, is never held back.
   claim every gate in 0..barrier.gates.size {
@@ -38,6 +40,14 @@ fn ready_gates(barrier: Barrier, awaits_sensor: Bool) -> List<Size> {
         or block_each_other(barrier, gate, gate - 1)
         or block_each_other(barrier, gate, gate + 1)
         or (result.size == 1 and barrier.is_still() and not awaits_sensor))
+  }
+
+  // A gate only waits for room while a neighbor that's in its way is moving or ready.
+  claim every gate in 0..barrier.gates.size {
+    if barrier.next_target(gate) is not none and not result.has(gate) {
+      is_making_room(barrier, result, gate, gate - 1)
+        or is_making_room(barrier, result, gate, gate + 1)
+    }
   }
 
   // The harm is a start that a little patience would have saved. An order is only too short if it
@@ -68,6 +78,17 @@ spec fn far_enough(barrier: Barrier, gate: Size) -> Int {
 
 spec fn is_too_high_for(barrier: Barrier, gate: Size, neighbor: Size, opening: Cm) -> Bool {
   opening - far_enough(barrier, gate) > barrier.site.allowed_cm(min(gate, neighbor))
+}
+
+spec fn is_in_the_way(barrier: Barrier, gate: Size, neighbor: Size) -> Bool {
+  limit = barrier.gates[neighbor].span.high - barrier.site.allowed_cm(min(gate, neighbor))
+  limit > far_enough(barrier, gate) and limit > lowest_openings(barrier)[gate]
+}
+
+spec fn is_making_room(barrier: Barrier, ready: [Size], gate: Size, neighbor: Int) -> Bool {
+  barrier.gates.get(neighbor) is some(other)
+    and is_in_the_way(barrier, gate, neighbor)
+    and (other.phase is :starting | :running or ready.has(neighbor))
 }
 
 spec fn block_each_other(barrier: Barrier, gate: Size, neighbor: Int) -> Bool {
