@@ -5,16 +5,16 @@ import ./site { Cm }
 
 // Returns the ready gates, in the order in which they get power. The longest movements go first, so
 // that the others don't end up waiting for one that started late.
-pub fn next_stage(barrier: Barrier, awaits_sensor: Bool = false) -> List<Size> {
-  claim every gate in ready_gates(barrier, awaits_sensor) { result.has(gate) }
-  claim every gate in result { ready_gates(barrier, awaits_sensor).has(gate) }
+pub fn next_stage(barrier: Barrier) -> List<Size> {
+  claim every gate in ready_gates(barrier) { result.has(gate) }
+  claim every gate in result { ready_gates(barrier).has(gate) }
 
-  ready_gates(barrier, awaits_sensor).sorted_by(gate => -seconds_needed(barrier, gate))
+  ready_gates(barrier).sorted_by(gate => -seconds_needed(barrier, gate))
 }
 
 // Returns the gates that are to move now if they get the power, in row order. One whose order would
-// be too short is left to wait for room, unless the drill has nothing else to wait for.
-fn ready_gates(barrier: Barrier, awaits_sensor: Bool) -> List<Size> {
+// be too short is left to wait, if a neighbor is about to make room for it.
+fn ready_gates(barrier: Barrier) -> List<Size> {
   claim every gate in result {
     gate < barrier.gates.size and barrier.next_target(gate) is not none
   }
@@ -31,23 +31,18 @@ fn ready_gates(barrier: Barrier, awaits_sensor: Bool) -> List<Size> {
     }
   }
 
-  // Any other order is held back, unless it takes its gate as low as it can ever go, a neighbor is
-  // waiting for this gate, or the drill would otherwise end.
-  claim every gate in result {
-    barrier.next_target(gate) is some(target)
-      and (target <= far_enough(barrier, gate)
-        or target == lowest_openings(barrier, counts_silent: false)[gate]
-        or block_each_other(barrier, gate, gate - 1)
-        or block_each_other(barrier, gate, gate + 1)
-        or (result.size == 1 and barrier.is_still() and not awaits_sensor))
-  }
-
   // A gate only waits for room while a neighbor that's in its way is moving or ready.
   claim every gate in 0..barrier.gates.size {
     if barrier.next_target(gate) is not none and not result.has(gate) {
       is_making_room(barrier, result, gate, gate - 1)
         or is_making_room(barrier, result, gate, gate + 1)
     }
+  }
+
+  // And then it always does.
+  claim every gate in result {
+    not is_making_room(barrier, result, gate, gate - 1)
+      and not is_making_room(barrier, result, gate, gate + 1)
   }
 
   // The harm is a start that a little patience would have saved. An order is only too short if it
@@ -62,13 +57,8 @@ fn ready_gates(barrier: Barrier, awaits_sensor: Bool) -> List<Size> {
   movable = movable_gates(barrier)
   if movable.is_empty() or barrier.site.shortest_order_cm == 1 { return movable }
 
-  floors = lowest_openings(barrier, counts_silent: false)
-  ready = movable.filter(gate => not waits_for_room(barrier, floors, gate))
-  if not ready.is_empty() or awaits_sensor or not barrier.is_still() { return ready }
-
-  // What's left is held up by a silent sensor. One gate goes alone, as it may make room for others.
-  most_open = movable.min_by(gate => -barrier.gates[gate].span.high) else return []
-  [most_open]
+  is_going = moving_or_ready(barrier, lowest_openings(barrier))
+  movable.filter(gate => is_going[gate])
 }
 
 // The highest target of an order that isn't too short.
@@ -91,31 +81,67 @@ spec fn is_making_room(barrier: Barrier, ready: [Size], gate: Size, neighbor: In
     and (other.phase is :starting | :running or ready.has(neighbor))
 }
 
-spec fn block_each_other(barrier: Barrier, gate: Size, neighbor: Int) -> Bool {
-  barrier.gates.get(neighbor) is some(other)
-    and other.phase is :resting
-    and is_too_high_for(barrier, gate, neighbor, other.span.high)
-    and is_too_high_for(barrier, neighbor, gate, barrier.gates[gate].span.high)
-}
-
 spec fn stays_in_the_way(barrier: Barrier, ready: [Size], gate: Size, neighbor: Int) -> Bool {
   other = barrier.gates.get(neighbor) else return false
   soon = if other.phase is :starting | :running { other.span.low } else { other.span.high }
   not ready.has(neighbor) and is_too_high_for(barrier, gate, neighbor, soon)
 }
 
-// A gate's floor is the lowest that the gates that were given up will ever let it go, or else 0.
-fn waits_for_room(barrier: Barrier, floors: [Cm], gate: Size) -> Bool {
-  (gate > 0 and waits_for(barrier, floors, gate, gate - 1))
-    or (gate + 1 < barrier.gates.size and waits_for(barrier, floors, gate, gate + 1))
+// Returns, for each gate, whether it's moving or ready. No two gates yield to each other, so every
+// chain of them runs one way along the row, and a pass in each direction settles them all.
+fn moving_or_ready(barrier: Barrier, plan: [Cm]) -> List<Bool> {
+  require plan.size == barrier.gates.size
+  claim result.size == barrier.gates.size
+  claim every gate, goes in result {
+    goes
+      == (could_go(barrier, gate)
+        and not waits_for(barrier, plan, result, gate, gate - 1)
+        and not waits_for(barrier, plan, result, gate, gate + 1))
+  }
+
+  var is_going = List.filled_by(barrier.gates.size, gate => could_go(barrier, gate))
+  for gate in 1..is_going.size {
+    invariant every at, goes in is_going {
+      goes
+        == (could_go(barrier, at)
+          and not (at < gate and waits_for(barrier, plan, is_going, at, at - 1)))
+    }
+
+    if is_going[gate - 1] and yields_to(barrier, plan, gate, gate - 1) { is_going[gate] = false }
+  }
+
+  for gate in reverse 0..is_going.size - 1 {
+    invariant every at, goes in is_going {
+      goes
+        == (could_go(barrier, at)
+          and not waits_for(barrier, plan, is_going, at, at - 1)
+          and not (at >= gate and waits_for(barrier, plan, is_going, at, at + 1)))
+    }
+
+    if is_going[gate + 1] and yields_to(barrier, plan, gate, gate + 1) { is_going[gate] = false }
+  }
+
+  is_going
 }
 
-// Two neighbors that cramp each other would both wait forever, so one of them doesn't.
-fn waits_for(barrier: Barrier, floors: [Cm], gate: Size, neighbor: Size) -> Bool {
-  if not is_cramped_by(barrier, floors, gate, neighbor) { return false }
-  is_standoff =
-    barrier.gates[neighbor].phase is :resting and is_cramped_by(barrier, floors, neighbor, gate)
-  not is_standoff or goes_first(barrier, neighbor, gate)
+fn could_go(barrier: Barrier, gate: Size) -> Bool {
+  barrier.gates[gate].phase is :starting | :running or barrier.next_target(gate) is not none
+}
+
+spec fn waits_for(
+  barrier: Barrier,
+  plan: [Cm],
+  is_going: [Bool],
+  gate: Size,
+  neighbor: Int,
+) -> Bool {
+  is_going.get(neighbor) == true and yields_to(barrier, plan, gate, neighbor)
+}
+
+// Returns whether a gate has to wait while this neighbor is moving or ready.
+fn yields_to(barrier: Barrier, plan: [Cm], gate: Size, neighbor: Size) -> Bool {
+  is_cramped_by(barrier, plan, gate, neighbor)
+    and not (is_cramped_by(barrier, plan, neighbor, gate) and goes_first(barrier, gate, neighbor))
 }
 
 // The more open gate has the longer order. In a level row, every other gate goes at once.
@@ -124,9 +150,11 @@ fn goes_first(barrier: Barrier, gate: Size, neighbor: Size) -> Bool {
   lead_cm > 0 or (lead_cm == 0 and gate % 2 == 0)
 }
 
-// Returns whether this neighbor keeps a gate both from the shortest order and from its floor.
-fn is_cramped_by(barrier: Barrier, floors: [Cm], gate: Size, neighbor: Size) -> Bool {
-  wanted = max(floors[gate], barrier.gates[gate].span.high - barrier.site.shortest_order_cm)
+// Returns whether this neighbor keeps a resting gate both from the shortest order and from the
+// plan.
+fn is_cramped_by(barrier: Barrier, plan: [Cm], gate: Size, neighbor: Size) -> Bool {
+  if barrier.gates[gate].phase is not :resting { return false }
+  wanted = max(plan[gate], barrier.gates[gate].span.high - barrier.site.shortest_order_cm)
   barrier.gates[neighbor].span.high - wanted > barrier.site.allowed_cm(min(gate, neighbor))
 }
 
@@ -161,19 +189,19 @@ fn seconds_to_reach(state: GateState, opening: Cm) -> Int {
 
 // Returns the gates that a rolling closure starts now, in order. Power is offered first to those
 // that need the longest to reach the plan, and one whose motor doesn't fit is passed over.
-pub fn next_starts(barrier: Barrier, plan: [Cm], awaits_sensor: Bool = false) -> List<Size> {
-  claim every gate in result { ready_gates(barrier, awaits_sensor).has(gate) }
+pub fn next_starts(barrier: Barrier, plan: [Cm]) -> List<Size> {
+  claim every gate in result { ready_gates(barrier).has(gate) }
   claim every gate in result { result.count(each => each == gate) == 1 }
 
   // They all fit, and no ready gate is left waiting whose motor could start on what they leave.
   claim kw_left(barrier, result) >= 0
   claim every gate, state in barrier.gates {
-    if ready_gates(barrier, awaits_sensor).has(gate) and not result.has(gate) {
+    if ready_gates(barrier).has(gate) and not result.has(gate) {
       state.drive.start_kw > kw_left(barrier, result)
     }
   }
 
-  ready = ready_gates(barrier, awaits_sensor)
+  ready = ready_gates(barrier)
   queue = ready.sorted_by(gate => -seconds_to_reach(barrier.gates[gate], plan[gate]))
   var starts = List<Size>(), free_kw = barrier.free_kw()
   for at, gate in queue {
@@ -200,12 +228,11 @@ spec fn kw_left(barrier: Barrier, starts: [Size]) -> Int {
   barrier.free_kw() - starts.sum(gate => barrier.gates.get(gate)?.drive.start_kw else 0)
 }
 
-// Returns how far down each gate may still go, given the gates that are stuck or silent. If the
-// silent ones don't count, it's how far each could go once their sensors were back.
-pub fn lowest_openings(barrier: Barrier, counts_silent: Bool = true) -> List<Cm> {
+// Returns how far down each gate may still go, given the gates that are stuck or silent.
+pub fn lowest_openings(barrier: Barrier) -> List<Cm> {
   claim result.size == barrier.gates.size
   claim every gate, state in barrier.gates {
-    if stays_put(state, counts_silent) {
+    if is_stuck_or_silent(state) {
       result[gate] == state.span.high
     } else {
       result[gate] <= state.span.high
@@ -219,14 +246,12 @@ pub fn lowest_openings(barrier: Barrier, counts_silent: Bool = true) -> List<Cm>
   // No gate is left open unless it's held, or one centimeter more would be too far from a neighbor.
   claim every gate, lowest in result {
     lowest == 0
-      or stays_put(barrier.gates[gate], counts_silent)
+      or is_stuck_or_silent(barrier.gates[gate])
       or hangs_from_neighbor(barrier, result, gate)
   }
 
-  var lowest: List<Cm> = barrier.gates.map(state => {
-    is_held = if counts_silent { state.is_held() } else { state.phase is :stuck }
-    if is_held { state.span.high } else { 0 }
-  })
+  var lowest: List<Cm> =
+    barrier.gates.map(state => if state.is_held() { state.span.high } else { 0 })
 
   for left in 0..lowest.size - 1 {
     invariant every done in 0..left {
@@ -248,10 +273,6 @@ pub fn lowest_openings(barrier: Barrier, counts_silent: Bool = true) -> List<Cm>
 }
 
 spec fn is_stuck_or_silent(state: GateState) -> Bool { state.phase is :stuck | :unreported }
-
-spec fn stays_put(state: GateState, counts_silent: Bool) -> Bool {
-  state.phase is :stuck or (counts_silent and state.phase is :unreported)
-}
 
 spec fn hangs_from_neighbor(barrier: Barrier, openings: [Cm], gate: Size) -> Bool {
   (gate > 0 and openings[gate] == openings[gate - 1] - barrier.site.allowed_cm(gate - 1))

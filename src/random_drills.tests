@@ -75,7 +75,6 @@ type Onlooker {
   site: Site,
   gates: List<Observed>,
   plan: List<Cm>,
-  floors: List<Cm>,        // how far each gate could go, if only those given up held it
   queue: List<Size> = [],  // the gates of this stage that are still waiting for power
   last_order_at: Int? = none,
   shown: List<Column> = [],  // the last "Openings" line
@@ -85,8 +84,7 @@ fn Onlooker.new(sketch: DrillSketch, closure: Closure) -> Onlooker {
   site = sketch.drill().barrier
   row = site.gates
   gates = row.map(gate => Observed { span: Span { low: gate.opening_cm, high: gate.opening_cm } })
-  shut: List<Cm> = List.filled(row.size, 0)
-  Onlooker { sketch, closure, site, gates, plan: shut, floors: shut }
+  Onlooker { sketch, closure, site, gates, plan: List.filled(row.size, 0) }
 }
 
 fn Onlooker.see(edit self, entry: Entry) {
@@ -113,8 +111,6 @@ fn Onlooker.see(edit self, entry: Entry) {
       expect role is :backup or @sketch.gates[gate].backup is none
       @see_jam(gate, opening)
       @gates[gate].is_given_up = true
-      @floors =
-        lowered(@sketch, (at, cm) => cm >= @gates[at].span.high or not @gates[at].is_given_up)
     }
     :went_silent(gate, span) => {
       expect span == @gates[gate].span and @sketch.gates[gate].is_silent_at(entry.second)
@@ -147,9 +143,7 @@ fn is_whole_minute(second: Int) -> Bool { second >= 60 and second % 60 == 0 }
 fn Onlooker.see_power(edit self, entry: Entry) {
   match entry.event {
     :ordered(gate, _, _, _) => {
-      if @closure is :staged and @queue.is_empty() {
-        @queue = @longest_movements_first(entry.second)
-      }
+      if @closure is :staged and @queue.is_empty() { @queue = @longest_movements_first() }
 
       expect gate == @next_to_start(entry.second)
       @queue.retain(other => other != gate)
@@ -185,44 +179,32 @@ fn Onlooker.movable(self) -> List<Size> {
   found
 }
 
-fn Onlooker.is_worth_a_start(self, at: Size) -> Bool {
-  @order_cm(at) >= @site.shortest_order_cm or @gates[at].span.high - @order_cm(at) == @floors[at]
-}
-
-// Returns the neighbors that a gate would have to wait for, even if the other one were shut.
+// Returns the neighbors that each keep a gate both from the shortest order and from the plan.
 fn Onlooker.in_the_way(self, at: Size) -> List<Size> {
   var found = List<Size>()
   for neighbor in max(0, at - 1)..min(at + 2, @gates.size) {
     room_cm =
       @gates[at].span.high - @gates[neighbor].span.high + @sketch.allowed_cm(min(at, neighbor))
-    is_enough = room_cm >= @site.shortest_order_cm or @gates[at].span.high - room_cm <= @floors[at]
+    is_enough = room_cm >= @site.shortest_order_cm or @gates[at].span.high - room_cm <= @plan[at]
     if neighbor != at and not is_enough { found.push(neighbor) }
   }
 
   found
 }
 
-fn Onlooker.ends_a_standoff(self, at: Size) -> Bool {
-  @in_the_way(at).all(neighbor => {
-    other = @gates[neighbor]
-    other.motor_on_since is none
-      and not other.is_silent
-      and not other.is_given_up
-      and @in_the_way(neighbor).has(at)
-      and (@gates[at].span.high, neighbor % 2) > (other.span.high, at % 2)
+fn Onlooker.wins_standoff(self, at: Size, neighbor: Size) -> Bool {
+  @in_the_way(neighbor).has(at)
+    and (@gates[at].span.high, neighbor % 2) > (@gates[neighbor].span.high, at % 2)
+}
+
+fn Onlooker.is_ready(self, at: Size) -> Bool {
+  @order_cm(at) > 0 and not @in_the_way(at).any(neighbor => {
+    @gates[neighbor].motor_on_since is not none
+      or (not @wins_standoff(at, neighbor) and @is_ready(neighbor))
   })
 }
 
-fn Onlooker.ready(self, second: Int) -> List<Size> {
-  movable = @movable()
-  ready = movable.filter(at => @is_worth_a_start(at) or @ends_a_standoff(at))
-  if not ready.is_empty() or movable.is_empty() or not @has_nothing_to_await(second) {
-    return ready
-  }
-
-  expect @gates.any(gate => gate.is_silent)
-  [movable.sorted_by(at => (-@gates[at].span.high, at))[0]]
-}
+fn Onlooker.ready(self) -> List<Size> { @movable().filter(at => @is_ready(at)) }
 
 // A gate that was started on too short an order in this second would have had one that's too short
 // even after all its moving neighbors had arrived.
@@ -240,9 +222,9 @@ fn Onlooker.check_short_orders(self, second: Int) {
   }
 }
 
-fn Onlooker.longest_movements_first(self, second: Int) -> List<Size> {
+fn Onlooker.longest_movements_first(self) -> List<Size> {
   var movements = List<(Int, Size)>()
-  for at in @ready(second) {
+  for at in @ready() {
     cm = @order_cm(at)
     drive = @drive(at)
     movements.push((drive.start_seconds + (cm * 60).ceil_div(drive.cm_per_minute), at))
@@ -252,9 +234,9 @@ fn Onlooker.longest_movements_first(self, second: Int) -> List<Size> {
 }
 
 // The ready gates of a rolling closure, by the time that they still need.
-fn Onlooker.longest_needed_first(self, second: Int) -> List<Size> {
+fn Onlooker.longest_needed_first(self) -> List<Size> {
   var ready = List<(Int, Size)>()
-  for at in @ready(second) {
+  for at in @ready() {
     drive = @drive(at)
     travel = ((@gates[at].span.high - @plan[at]) * 60).ceil_div(drive.cm_per_minute)
     ready.push((-(drive.start_seconds + travel), at))
@@ -277,7 +259,7 @@ fn Onlooker.next_to_start(self, second: Int) -> Size? {
     free_kw -= if second < since + drive.start_seconds { drive.start_kw } else { drive.run_kw }
   }
 
-  line = if @closure is :rolling { @longest_needed_first(second) } else { @queue }
+  line = if @closure is :rolling { @longest_needed_first() } else { @queue }
   line.first_where(gate => @drive(gate).start_kw <= free_kw)
 }
 
@@ -293,16 +275,14 @@ fn Onlooker.see_jam(edit self, gate: Size, opening: Cm) {
   @gates[gate].span = Span { low: opening, high: opening }
 }
 
-// During these seconds, in which there was no event, the plan was up to date, no gate waited for
-// power that was there, no sensor came back unheard, and no openings that were due were left out.
+// During these seconds, in which there was no event, the plan was up to date, the row wasn't idle
+// with a gate that could move, no gate waited for power that was there, no sensor came back
+// unheard, and no openings that were due were left out.
 fn Onlooker.wait(self, from: Int, until: Int) {
   if from < until {
     expect @plan == @best_plan()
+    expect not @is_still() or @movable().is_empty()
     @check_short_orders(from)
-  }
-
-  if @is_still() {
-    expect every second in from..until { @ready(second).is_empty() }
   }
 
   expect every second in from..until { @next_to_start(second) is none }

@@ -82,42 +82,45 @@ test "an order of exactly the shortest length is given" with scenarios {
   expect_result("--rolling -v drill.json", drill, CommandResult { exit_code: 0, stdout })
 }
 
-test "a gate whose order is too short sits out the stage" with scenarios {
+// Mid waits for East, so West doesn't wait for Mid.
+test "a gate that waits for room sits out the stage" with scenarios {
   site = sparing(["West", "Mid", "East"], [40, 60, 80], shortest_order_cm: 15)
   drill = drill_with(site, arrives_at_second: 120)
   stdout = """
       0:00  Water at 300 cm is due at 2:00.
       0:00  Openings, cm:   40  60  80
       0:00  East is ordered from 80 to 55 cm on its main drive.
+      0:00  West is ordered from 40 to 30 cm on its main drive.
+      0:12  West reports 30 cm.
       0:27  East reports 55 cm.
-      0:27  Stage 1 done:   40  60  55
+      0:27  Stage 1 done:   30  60  55
       0:27  Mid is ordered from 60 to 35 cm on its main drive.
       0:27  East is ordered from 55 to 30 cm on its main drive.
       0:54  Mid reports 35 cm.
       0:54  East reports 30 cm.
-      0:54  Stage 2 done:   40  35  30
-      0:54  West is ordered from 40 to 15 cm on its main drive.
+      0:54  Stage 2 done:   30  35  30
+      0:54  West is ordered from 30 to 5 cm on its main drive.
       0:54  Mid is ordered from 35 to 10 cm on its main drive.
       0:54  East is ordered from 30 to 5 cm on its main drive.
-      1:21  West reports 15 cm.
+      1:21  West reports 5 cm.
       1:21  Mid reports 10 cm.
       1:21  East reports 5 cm.
-      1:21  Stage 3 done:   15  10   5
-      1:21  West is ordered from 15 to 0 cm on its main drive.
+      1:21  Stage 3 done:    5  10   5
       1:21  Mid is ordered from 10 to 0 cm on its main drive.
+      1:21  West is ordered from 5 to 0 cm on its main drive.
       1:21  East is ordered from 5 to 0 cm on its main drive.
+      1:28  West reports 0 cm.
       1:28  East reports 0 cm.
       1:33  Mid reports 0 cm.
-      1:38  West reports 0 cm.
-      1:38  Stage 4 done:    0   0   0
+      1:33  Stage 4 done:    0   0   0
 
     Gate  Open to the water  Opening left  Widest gap to next  State
-    West               0 cm          0 cm         20 of 30 cm  closed at 1:38
+    West               0 cm          0 cm         30 of 30 cm  closed at 1:28
     Mid                0 cm          0 cm         20 of 30 cm  closed at 1:33
     East               0 cm          0 cm                      closed at 1:28
 
     Peak load: 150 of 200 kW.
-    CLOSED IN TIME, with 0:22 to spare.
+    CLOSED IN TIME, with 0:27 to spare.
 
     """
   expect_result("-v drill.json", drill, CommandResult { exit_code: 0, stdout })
@@ -248,18 +251,19 @@ fn orders(option: Str, drill: Drill) -> List<Text> {
   found
 }
 
-// West is missed at 0:20, with East 5 cm above the new plan. Its wait is over at 5:20.
-test "a gate waits for a silent neighbor, and goes to the plan if the drill would otherwise end"
-    with scenarios {
+// West is missed at 0:20. East reports at 0:27, 5 cm above the new plan.
+test "a gate doesn't wait for a silent neighbor, whether or not that comes back" with scenarios {
   option = each("", "--rolling")
   site = fast_and_slow(shortest_order_cm: 20)
-  first: List<Text> = ["0:00  East is ordered from 60 to 35", "0:00  West is ordered from 60 to 35"]
+  first: List<Text> = [
+    "0:00  East is ordered from 60 to 35",
+    "0:00  West is ordered from 60 to 35",
+    "0:27  East is ordered from 35 to 30",
+  ]
 
   back = orders(option, drill_with(site, [silence("West", 1, 320)], arrives_at_second: 120))
-  expect back[..2] == first and back[2] == "5:20  East is ordered from 35 to 10"
-
-  lost = orders(option, drill_with(site, [silence("West", 1)], arrives_at_second: 120))
-  expect lost[..2] == first and lost[2..] == ["5:20  East is ordered from 35 to 30"]
+  expect back[..3] == first and back[3] == "5:20  East is ordered from 30 to 5"
+  expect orders(option, drill_with(site, [silence("West", 1)], arrives_at_second: 120)) == first
 }
 
 // Mid can never go below 25 cm. It doesn't wait for Lost's sensor, which can't change that.

@@ -116,9 +116,8 @@ fn Watch.close_in_stages(edit self, patience_seconds: Int) {
     invariant @known.is_still()
     invariant @has_announced_plan(old self)
 
-    awaits_sensor = @is_worth_waiting(drill_clock.now())
-    movers = planner.next_stage(@known, awaits_sensor)
-    if movers.is_empty() and not awaits_sensor { break }
+    movers = planner.next_stage(@known)
+    if movers.is_empty() and not @is_worth_waiting(drill_clock.now()) { break }
     drill_clock.together(
       movers.size,
       task => move_gate(movers[task], patience_seconds),
@@ -156,8 +155,7 @@ fn Watch.keep_rolling(edit self) {
     invariant if (old self).is_up_to_date() { @is_up_to_date() }
     invariant @has_announced_plan(old self)
 
-    awaits_sensor = @is_worth_waiting(drill_clock.now())
-    for gate in planner.next_starts(@known, @plan, awaits_sensor) { drill_clock.call(gate) }
+    for gate in planner.next_starts(@known, @plan) { drill_clock.call(gate) }
     if drill_clock.now() > 0 and drill_clock.now() % 60 == 0 { @show_openings() }
     @see_next_second()
   }
