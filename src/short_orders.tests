@@ -528,3 +528,17 @@ test "in a level row with too little room, the first and third gates go first" w
     """
   expect_result("--rolling -v drill.json", drill, CommandResult { exit_code: 0, stdout })
 }
+
+// The second stage begins at 0:32, with West silent and Mid 5 cm above the plan. East's backup
+// drive takes all the power until 0:42, and arrives at 1:32. If West is back before Mid has its
+// power, only East still keeps Mid's order short.
+test "a gate of a stage isn't started short beside a moving neighbor once the plan has dropped"
+    with scenarios {
+  (back_at, expected) =
+    each((41, "1:32  Mid is ordered from 35 to 10"), (42, "0:42  Mid is ordered from 35 to 30"))
+
+  var site = sparing(["West", "Mid", "East"], [60, 60, 60], shortest_order_cm: 20)
+  site.gates[2].backup = Drive { ..backup_drive, start_kw: 200, start_seconds: 10 }
+  given = orders("", drill_with(site, [silence("West", 1, back_at), jam("East", :main, 55)]))
+  expect given[3] == "0:32  East is ordered from 55 to 30" and given[4] == expected
+}
