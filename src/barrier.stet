@@ -163,6 +163,14 @@ pub fn Barrier.start(edit self, gate: Size) -> Start {
       and @gates[gate].phase is :starting
   }
 
+  // An order is only too short if it still would be once every moving neighbor had arrived.
+  claim if result is :ordered(order) {
+    enough = max(0, order.from - @site.shortest_order_cm)
+    order.to <= enough
+      or @still_rules_out(gate, gate - 1, enough)
+      or @still_rules_out(gate, gate + 1, enough)
+  }
+
   to = @next_target(gate) else return :nowhere_to_go
   start_kw = @gates[gate].drive.start_kw
   if @load_kw + start_kw > @site.available_kw { return :no_power }
@@ -172,6 +180,14 @@ pub fn Barrier.start(edit self, gate: Size) -> Start {
   @gates[gate].phase = :starting
   @load_kw += start_kw
   :ordered(Order { gate, role: @gates[gate].role, from, to })
+}
+
+// This neighbor would keep a gate from that target even at the end of any movement that it's
+// making.
+spec fn Barrier.still_rules_out(self, gate: Size, neighbor: Int, target: Int) -> Bool {
+  other = @gates.get(neighbor) else return false
+  soon = if other.phase is :starting | :running { other.span.low } else { other.span.high }
+  soon - target > @site.allowed_cm(min(gate, neighbor))
 }
 
 // Records that a gate's motor is up to speed, which frees the extra power that it took to start.

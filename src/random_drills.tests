@@ -426,6 +426,10 @@ test "and when a site sets a shortest order" {
   _ = run_safely(sketches.sparing(each(0..300)), each(Closure.all))
 }
 
+test "and when sensors come back while gates wait for power" {
+  _ = run_safely(sketches.flickering(each(0..300)), each(Closure.all))
+}
+
 test "the busy drills reach the cases that they're there for" {
   closure = each(Closure.all)
   trials = List.filled_by(60, seed => sketches.busy(seed).run(closure))

@@ -74,6 +74,36 @@ pub fn sparing(seed: Int) -> DrillSketch {
   DrillSketch { ..busy(seed), shortest_cm: 2 + seed % 29 }
 }
 
+// A site with a shortest order and little power, whose sensors come back while gates wait for that.
+pub fn flickering(seed: Int) -> DrillSketch {
+  var rng = random.new(u64(seed))
+  gates = List.filled_by(6, _ => GateSketch {
+    rise: rng.between(-3, 3),
+    allowed_cm: none,
+    main: DriveSketch {
+      speed: rng.between(3, 40),
+      start_seconds: rng.between(1, 8),
+      run_kw: 1,
+      extra_kw: 40,
+      jams_at: [],
+    },
+    backup: none,
+    silences: List.filled_by(rng.between(0, 3), _ => SilenceSketch {
+      from: rng.between(0, 100),
+      seconds: rng.between(1, 50),
+    }),
+  })
+
+  DrillSketch {
+    ..busy(seed),
+    gates,
+    max_difference_cm: 15,
+    step_cm: 12,
+    shortest_cm: rng.between(6, 12),
+    spare_kw: 5,
+  }
+}
+
 fn busy_gate(edit rng: random.Rng) -> GateSketch {
   GateSketch {
     rise: rng.between(-40, 40),
