@@ -22,6 +22,10 @@ pub type GateState {
 // Returns whether this gate can't be given orders, for now or for good.
 pub fn GateState.is_held(self) -> Bool { @phase is :unreported | :stuck }
 
+fn GateState.widest_on_arrival(self) -> Cm {
+  if @phase is :starting | :running { @span.low } else { @span.high }
+}
+
 // The most that this gate's motor can be drawing.
 spec fn GateState.draw_kw(self) -> Int {
   match @phase {
@@ -39,7 +43,7 @@ pub unique type Order {
   pub readonly to: Cm,
 }
 
-pub type Start = ordered(Order) | no_power | nowhere_to_go
+pub type Start = ordered(Order) | no_power | room_is_coming | nowhere_to_go
 
 // What a report says about a gate's last movement.
 pub type Finding = arrived | try_backup | given_up
@@ -139,9 +143,17 @@ pub fn Barrier.start(edit self, gate: Size) -> Start {
   claim @changed_only(gate, old self)
   claim if result is not :ordered(_) { self == old self }
 
-  // A gate that may move is only kept waiting if its motor would be one too many.
+  // A gate that may move is only kept waiting if its motor would be one too many, or if its order
+  // is too short and won't be once its moving neighbors have arrived.
+  spec enough = max(0, (old @gates[gate]).span.high - (old @site).shortest_order_cm)
   claim (result is :nowhere_to_go) == ((old self).next_target(gate) is none)
   claim if result is :no_power { @load_kw + @gates[gate].drive.start_kw > @site.available_kw }
+  claim if result is :room_is_coming {
+    @next_target(gate) is some(target)
+      and target > enough
+      and not @still_rules_out(gate, gate - 1, enough)
+      and not @still_rules_out(gate, gate + 1, enough)
+  }
 
   // It takes just its motor's starting power, and neither frees nor holds another gate. So all of a
   // second's starts can be chosen before the first is made.
@@ -165,7 +177,6 @@ pub fn Barrier.start(edit self, gate: Size) -> Start {
 
   // An order is only too short if it still would be once every moving neighbor had arrived.
   claim if result is :ordered(order) {
-    enough = max(0, order.from - @site.shortest_order_cm)
     order.to <= enough
       or @still_rules_out(gate, gate - 1, enough)
       or @still_rules_out(gate, gate + 1, enough)
@@ -174,6 +185,7 @@ pub fn Barrier.start(edit self, gate: Size) -> Start {
   to = @next_target(gate) else return :nowhere_to_go
   start_kw = @gates[gate].drive.start_kw
   if @load_kw + start_kw > @site.available_kw { return :no_power }
+  if @is_room_coming(gate, to) { return :room_is_coming }
 
   from = @gates[gate].span.high
   @gates[gate].span = Span { low: to, high: from }
@@ -182,9 +194,18 @@ pub fn Barrier.start(edit self, gate: Size) -> Start {
   :ordered(Order { gate, role: @gates[gate].role, from, to })
 }
 
+// Returns whether an order to this target is too short only because a neighbor is still moving.
+fn Barrier.is_room_coming(self, gate: Size, target: Cm) -> Bool {
+  wanted = max(0, @gates[gate].span.high - @site.shortest_order_cm)
+  target > wanted
+    and (gate == 0 or @gates[gate - 1].widest_on_arrival() - wanted <= @site.allowed_cm(gate - 1))
+    and (gate + 1 == @gates.size
+      or @gates[gate + 1].widest_on_arrival() - wanted <= @site.allowed_cm(gate))
+}
+
 // This neighbor would keep a gate from that target even at the end of any movement that it's
 // making.
-spec fn Barrier.still_rules_out(self, gate: Size, neighbor: Int, target: Int) -> Bool {
+pub spec fn Barrier.still_rules_out(self, gate: Size, neighbor: Int, target: Int) -> Bool {
   other = @gates.get(neighbor) else return false
   soon = if other.phase is :starting | :running { other.span.low } else { other.span.high }
   soon - target > @site.allowed_cm(min(gate, neighbor))

@@ -66,10 +66,6 @@ spec fn far_enough(barrier: Barrier, gate: Size) -> Int {
   max(0, barrier.gates[gate].span.high - barrier.site.shortest_order_cm)
 }
 
-spec fn is_too_high_for(barrier: Barrier, gate: Size, neighbor: Size, opening: Cm) -> Bool {
-  opening - far_enough(barrier, gate) > barrier.site.allowed_cm(min(gate, neighbor))
-}
-
 spec fn is_in_the_way(barrier: Barrier, gate: Size, neighbor: Size) -> Bool {
   limit = barrier.gates[neighbor].span.high - barrier.site.allowed_cm(min(gate, neighbor))
   limit > far_enough(barrier, gate) and limit > lowest_openings(barrier)[gate]
@@ -82,9 +78,7 @@ spec fn is_making_room(barrier: Barrier, ready: [Size], gate: Size, neighbor: In
 }
 
 spec fn stays_in_the_way(barrier: Barrier, ready: [Size], gate: Size, neighbor: Int) -> Bool {
-  other = barrier.gates.get(neighbor) else return false
-  soon = if other.phase is :starting | :running { other.span.low } else { other.span.high }
-  not ready.has(neighbor) and is_too_high_for(barrier, gate, neighbor, soon)
+  barrier.still_rules_out(gate, neighbor, far_enough(barrier, gate)) and not ready.has(neighbor)
 }
 
 // Returns, for each gate, whether it's moving or ready. No two gates yield to each other, so every

@@ -75,7 +75,8 @@ type Onlooker {
   site: Site,
   gates: List<Observed>,
   plan: List<Cm>,
-  queue: List<Size> = [],  // the gates of this stage that are still waiting for power
+  queue: List<Size> = [],         // the gates of this stage that are still waiting for power
+  has_heard_again: Bool = false,  // whether a sensor has come back since this stage began
   last_order_at: Int? = none,
   shown: List<Column> = [],  // the last "Openings" line
 }
@@ -94,7 +95,7 @@ fn Onlooker.see(edit self, entry: Entry) {
       expect not @gates[gate].is_silent and not @gates[gate].is_given_up
       expect role == @gates[gate].role and from == entry.real_cm[gate]
       expect 0 < from - to <= @sketch.step_cm and @is_safe(gate, to)
-      expect to >= @plan[gate]
+      expect to >= @plan[gate] and not @is_hasty(gate, to)
       @gates[gate].span = Span { low: to, high: from }
     }
     :arrived(gate, opening) => {
@@ -120,6 +121,7 @@ fn Onlooker.see(edit self, entry: Entry) {
     :heard_again(gate, opening) => {
       expect opening == entry.real_cm[gate] and not @sketch.gates[gate].is_silent_at(entry.second)
       @gates[gate].is_silent = false
+      @has_heard_again = true
     }
     :openings(columns) => {
       expect columns == @columns() and columns != @shown
@@ -143,7 +145,10 @@ fn is_whole_minute(second: Int) -> Bool { second >= 60 and second % 60 == 0 }
 fn Onlooker.see_power(edit self, entry: Entry) {
   match entry.event {
     :ordered(gate, _, _, _) => {
-      if @closure is :staged and @queue.is_empty() { @queue = @longest_movements_first() }
+      if @closure is :staged and @queue.is_empty() {
+        @queue = @longest_movements_first()
+        @has_heard_again = false
+      }
 
       expect gate == @next_to_start(entry.second)
       @queue.retain(other => other != gate)
@@ -206,19 +211,25 @@ fn Onlooker.is_ready(self, at: Size) -> Bool {
 
 fn Onlooker.ready(self) -> List<Size> { @movable().filter(at => @is_ready(at)) }
 
-// A gate that was started on too short an order in this second would have had one that's too short
-// even after all its moving neighbors had arrived.
-fn Onlooker.check_short_orders(self, second: Int) {
+// Returns whether an order is too short, and wouldn't be after the moving neighbors had arrived.
+fn Onlooker.is_hasty(self, at: Size, to: Int) -> Bool {
+  enough = max(0, @gates[at].span.high - @site.shortest_order_cm)
+  if to <= enough { return false }
+
   var later = copy self
   for edit gate in later.gates {
     if gate.motor_on_since is not none { gate.span.high = gate.span.low }
   }
 
+  later.is_safe(at, enough)
+}
+
+// The orders of this second aren't hasty in view of those that followed them, either. But a stage
+// can't foresee that a sensor will come back, even later in the same second.
+fn Onlooker.check_short_orders(self, second: Int) {
+  if @closure is :staged and @has_heard_again { return }
   for at, gate in @gates {
-    enough = max(0, gate.span.high - @site.shortest_order_cm)
-    if gate.motor_on_since == second and gate.span.low > enough {
-      expect not later.is_safe(at, enough)
-    }
+    if gate.motor_on_since == second { expect not @is_hasty(at, gate.span.low) }
   }
 }
 
@@ -259,7 +270,11 @@ fn Onlooker.next_to_start(self, second: Int) -> Size? {
     free_kw -= if second < since + drive.start_seconds { drive.start_kw } else { drive.run_kw }
   }
 
-  line = if @closure is :rolling { @longest_needed_first() } else { @queue }
+  line = match @closure {
+    :rolling => @longest_needed_first()
+    :staged => @queue.filter(at => not @is_hasty(at, @gates[at].span.high - @order_cm(at)))
+  }
+
   line.first_where(gate => @drive(gate).start_kw <= free_kw)
 }
 

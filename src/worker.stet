@@ -352,6 +352,8 @@ fn wait_for_order(gate: Size) -> Order {
     match take Control.start(gate) {
       :ordered(order) => return order
       :no_power => drill_clock.tick_late()
+      // The plan has dropped since this gate's stage began, as a sensor is back.
+      :room_is_coming => drill_clock.tick_late()
       :nowhere_to_go => panic("neighbors only go down, so a gate that could move still can")
     }
   }
