@@ -28,6 +28,8 @@ fn expected_line(entry: Entry) -> Text {
     :openings(openings) => "Openings, cm: {columns(openings)}"
     :ordered(gate, role, from, to) =>
       "G{gate} is ordered from {from} to {to} cm on its {role.name} drive."
+    :report_delayed(gate, seconds) =>
+      "G{gate}'s sensor dropped out, which delayed its report by {clock_text(seconds)}."
     :arrived(gate, cm) => "G{gate} reports {cm} cm."
     :trying_backup(gate, cm) => "G{gate} sticks at {cm} cm. Its backup drive will be tried."
     :given_up(gate, :main, cm) => "G{gate} sticks at {cm} cm, and has no backup drive."

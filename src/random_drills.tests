@@ -35,6 +35,7 @@ fn run_safely(sketch: DrillSketch, closure: Closure) -> Trial {
   }
 
   check_timeline_and_ending(sketch, closure, trial)
+  check_delays_are_shown(sketch, trial)
   if closure is :rolling { check_order_within_seconds(trial) }
   trial
 }
@@ -133,7 +134,7 @@ fn Onlooker.see(edit self, entry: Entry) {
       expect plan == @best_plan() and plan != @plan
       @plan = plan
     }
-    :forecast(_) | :water_arrived | :wait_over => {}
+    :forecast(_) | :report_delayed(_, _) | :water_arrived | :wait_over => {}
   }
 
   expect covers(@spans(), entry.real_cm)
@@ -395,6 +396,32 @@ fn check_last_line(trial: Trial, ends_silent: Bool) {
   }
 }
 
+// Every arrival is reported in the second that it's due, unless the timeline says that its sensor
+// was silent or delayed it. No other delay is shown.
+fn check_delays_are_shown(sketch: DrillSketch, trial: Trial) {
+  row = sketch.drill().barrier.gates
+  var due_at = Map<Size, Int>(), delay_count = 0
+  for at, entry in trial.entries {
+    match entry.event {
+      :ordered(gate, role, from, to) => {
+        drive = row[gate].drive(role) else panic("only a drive that's there gets an order")
+        travel = ((from - to) * 60).ceil_div(drive.cm_per_minute)
+        due_at[gate] = entry.second + drive.start_seconds + travel
+      }
+      :went_silent(gate, _) => _ = due_at.swap_remove(gate)
+      :arrived(gate, _) => if due_at.get(gate) is some(due) and due != entry.second {
+        expect trial.entries[at - 1]
+          == Entry { ..entry, event: :report_delayed(gate, entry.second - due) }
+        expect every second in due..entry.second { sketch.gates[gate].is_silent_at(second) }
+        delay_count += 1
+      }
+      else => {}
+    }
+  }
+
+  expect trial.entries.count(entry => entry.event is :report_delayed(_, _)) == delay_count
+}
+
 // Gives each event its second, its step within that second and its place within that step.
 fn check_order_within_seconds(trial: Trial) {
   expect trial.entries[0].event is :forecast(_) and trial.entries[1].event is :openings(_)
@@ -408,6 +435,7 @@ fn check_order_within_seconds(trial: Trial) {
         | :trying_backup(gate, _)
         | :given_up(gate, _, _)
         | :went_silent(gate, _)
+        | :report_delayed(gate, _)
         | :heard_again(gate, _) => next_report[gate]
       :replanned(_) => (3, 0)
       :water_arrived => (4, 0)
@@ -443,6 +471,13 @@ test "and when a site sets a shortest order" {
 
 test "and when sensors come back while gates wait for power" {
   _ = run_safely(sketches.flickering(each(0..300)), each(Closure.all))
+}
+
+test "and when the worker's patience outlasts most dropouts" {
+  _ = run_safely(
+    DrillSketch { ..sketches.busy(each(0..100)), patience_seconds: 100 },
+    each(Closure.all),
+  )
 }
 
 test "the busy drills reach the cases that they're there for" {

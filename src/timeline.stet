@@ -28,6 +28,7 @@ pub type Event =
   | forecast(Water)
   | openings(List<Column>)
   | ordered(gate: Size, role: Role, from: Cm, to: Cm)
+  | report_delayed(gate: Size, seconds: Size)
   | arrived(gate: Size, opening: Cm)
   | trying_backup(gate: Size, opening: Cm)
   | given_up(gate: Size, role: Role, opening: Cm)
@@ -70,6 +71,10 @@ fn Printer.describe(self, event: Event) -> Text {
     :wait_over => "The wait for silent sensors is over."
     :ordered(gate, role, from, to) =>
       "{@names[gate]} is ordered from {from} to {to} cm on its {role.name} drive."
+    :report_delayed(gate, seconds) => {
+      delay = drill_clock.minutes_and_seconds(seconds)
+      "{@names[gate]}'s sensor dropped out, which delayed its report by {delay}."
+    }
     :arrived(gate, opening) => "{@names[gate]} reports {opening} cm."
     :trying_backup(gate, opening) =>
       "{@names[gate]} sticks at {opening} cm. Its backup drive will be tried."
