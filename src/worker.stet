@@ -340,7 +340,11 @@ fn move_gate(gate: Size, patience_seconds: Int) {
   Gates.stop(gate)
   Control.motor_stopped(gate)
   match Gates.position(gate) {
-    some(opening) => accept_report(gate, opening)
+    some(opening) => {
+      delay = report_delay(state, opening, drill_clock.now() - started_at)
+      if delay is some(seconds) { Timeline.record(:report_delayed(gate, seconds)) }
+      accept_report(gate, opening)
+    }
     none => Timeline.record(:went_silent(gate, state.span))
   }
 }
@@ -366,6 +370,15 @@ fn is_under_way(state: GateState, reported: Cm?, seconds: Int, patience_seconds:
   if reported == state.span.low { return false }
   awaited = if reported is some(opening) { opening - 1 } else { state.span.low }
   seconds < state.drive.seconds_to_travel(state.span.high - awaited) + patience_seconds
+}
+
+// Returns how late a gate is in reporting its arrival, `seconds` after its motor started, or none
+// if it's on time or has stuck. A drive either keeps its speed or jams, so only a sensor can be
+// late.
+fn report_delay(state: GateState, reported: Cm, seconds: Int) -> Size? {
+  if reported != state.span.low { return none }
+  delay = seconds - state.drive.seconds_to_travel(state.span.high - reported)
+  if delay > 0 { delay } else { none }
 }
 
 fn accept_report(gate: Size, opening: Cm) {
