@@ -30,8 +30,6 @@ the water" is the opening when the water arrives, and "Opening left" is the one 
 
 ## A rolling closure
 With `--rolling`, no gate waits for a stage to end. It works with `-v`, `--speed` and standard input.
-It isn't always quicker, since it can take more motor starts, each with its full starting time and
-power. So run a drill both ways.
 
 - Orders are given in every second. A gate is ready if its motor is off, it's neither silent nor
   given up, and it can safely go down by an order that isn't too short. That may be in the very
@@ -51,6 +49,13 @@ movement, and a `v`:
 
 The other lines, the wait for sensors, the report and the exit codes follow the same rules both ways.
 
+Rolling isn't always quicker, so run a drill both ways:
+
+- It can take more motor starts, each with its full starting time and power.
+- Power isn't saved up for the gate that's first in line, so small motors that keep starting can keep
+  a large one waiting. With 320 kW for one motor that starts on 300 and two that start on 60, three
+  sound gates can take 12:28 rolling and 7:28 in stages, with 24 starts each.
+
 ## Sparing the motors
 Every start wears a motor, so a site may set `shortest_order_cm`. An order that would be shorter isn't
 given, on either drive, and its gate waits for its neighbors to make room. Meanwhile it takes no
@@ -66,6 +71,10 @@ has to be, a short order is also given:
 - if the drill would otherwise end, with a gate still waiting on a silent sensor. That's after the
   water has arrived, so gates can be far more open to the water than the plan says. Each may be
   waiting for the one before it, so one silent sensor can hold a whole row open until then.
+
+**A shortest order near or above the allowed difference can about double the closing time,** since
+neighbors then take turns to move. Six level gates that may differ by 30 cm close at 4:02 with a
+shortest order of 30, and at 7:31 with 31. In a row that isn't level, 30 or a little less can do it.
 
 ## Waiting for a silent sensor
 A sensor's wait begins in the second of its "sensor is silent" line, and is over

@@ -3,7 +3,7 @@ import json
 import server/scenarios { CommandResult, run_command }
 import ./drill { Drill }
 import ./main
-import ./samples { backup_drive, drill_with, jam, main_drive, silence }
+import ./samples { backup_drive, drill_with, heavy_drill, heavy_site, jam, main_drive, silence }
 import ./site { Cm, Drive, Gate, Site }
 
 pub fn site_named(names: [Str], openings: [Cm], available_kw: Int) -> Site {
@@ -25,6 +25,14 @@ fn three_gates(openings: [Cm], available_kw: Int) -> Site {
 pub fn expect_result(arguments: Str, drill: Drill, expected: CommandResult) {
   scenarios.run(main.main, autostart: false, files: [("drill.json", json.encode(drill))], () => {
     expect run_command(arguments) == expected
+  })
+}
+
+pub fn expect_closing(option: Str, drill: Drill, ends_at: Str, start_count: Int) {
+  scenarios.run(main.main, autostart: false, () => {
+    printed = run_command("-v - {option}", input: json.encode(drill)).stdout
+    expect printed.contains("\nCLOSED ") and printed.count(" is ordered ") == start_count
+    expect printed.cut_text("\n\n").0.lines().last()?.words().first() == ends_at
   })
 }
 
@@ -260,4 +268,43 @@ test "movements end in the order in which their motors started" with scenarios {
 
     """
   expect_result("--rolling -v drill.json", drill, CommandResult { exit_code: 0, stdout })
+}
+
+test "small motors can keep a large one from its power, so that rolling is slower" with scenarios {
+  var site = Site { ..heavy_site([400, 400, 400]), available_kw: 320, max_difference_cm: 400 }
+  site.gates[0].main = Drive { cm_per_minute: 60, start_kw: 300, start_seconds: 3, run_kw: 55 }
+  site.gates[1].main = Drive { cm_per_minute: 60, start_kw: 60, start_seconds: 3, run_kw: 40 }
+  site.gates[2].main = Drive { cm_per_minute: 70, start_kw: 60, start_seconds: 3, run_kw: 40 }
+  drill = heavy_drill(site, arrives_at_second: 600)
+  expect_closing("", drill, ends_at: "7:28", start_count: 24)
+  expect_closing("--rolling", drill, ends_at: "12:28", start_count: 24)
+
+  stdout = """
+      0:00  Water at 320 cm is due at 10:00.
+      0:00  Openings, cm:   400  400  400
+      1:00  Openings, cm:   350  350v 350v
+      2:00  Openings, cm:   350  300v 300v
+      3:00  Openings, cm:   350  250v 250v
+      4:00  Openings, cm:   350  200v 150v
+      5:00  Openings, cm:   350  150v 100v
+      6:00  Openings, cm:   350  100v  50v
+      7:00  Openings, cm:   350v  50v   0
+      8:00  Openings, cm:   300v   0    0
+      9:00  Openings, cm:   200v   0    0
+     10:00  The water arrives.
+     10:00  Openings, cm:   150v   0    0
+     11:00  Openings, cm:   100v   0    0
+     12:00  Openings, cm:    50v   0    0
+     12:28  Openings, cm:     0    0    0
+
+    Gate  Open to the water  Opening left  Widest gap to next  State
+    G1        100 to 150 cm          0 cm       300 of 400 cm  closed at 12:28
+    G2                 0 cm          0 cm        53 of 400 cm  closed at 7:10
+    G3                 0 cm          0 cm                      closed at 6:11
+
+    Peak load: 300 of 320 kW.
+    CLOSED LATE, 2:28 after the water arrived.
+
+    """
+  expect_result("--rolling drill.json", drill, CommandResult { exit_code: 1, stdout })
 }

@@ -3,7 +3,7 @@ import json
 import server/scenarios { CommandResult, run_command }
 import ./drill { Drill }
 import ./main
-import ./rolling { expect_result, site_named }
+import ./rolling { expect_closing, expect_result, site_named }
 import ./samples { backup_drive, drill_with, heavy_drill, heavy_site, jam, silence }
 import ./site { Cm, Drive, Site }
 
@@ -370,6 +370,10 @@ test "one dead sensor doesn't keep the rest of the row from the plan" with scena
 
 test "a sound row doesn't set off one gate after another" with scenarios {
   drill = heavy_drill(slope(20, first_cm: 400), arrives_at_second: 900)
+  for option in ["", "--rolling"] {
+    expect_closing(option, drill, ends_at: "7:00", start_count: 160)
+  }
+
   stdout = """
       0:00  Water at 320 cm is due at 15:00.
       0:00  Openings, cm:   400  399  398  397  396  395  394  393  392  391  390  389  388  387  386  385  384  383  382  381
@@ -541,4 +545,11 @@ test "a gate of a stage isn't started short beside a moving neighbor once the pl
   site.gates[2].backup = Drive { ..backup_drive, start_kw: 200, start_seconds: 10 }
   given = orders("", drill_with(site, [silence("West", 1, back_at), jam("East", :main, 55)]))
   expect given[3] == "0:32  East is ordered from 55 to 30" and given[4] == expected
+}
+
+test "a shortest order just above the allowed difference about doubles the closing time"
+    with scenarios {
+  (shortest_order_cm, ends_at, start_count) = each((30, "4:02", 84), (31, "7:31", 51))
+  site = Site { ..heavy_site(List.filled(6, 400)), max_difference_cm: 30, shortest_order_cm }
+  expect_closing(each("", "--rolling"), heavy_drill(site), ends_at, start_count)
 }

@@ -64,6 +64,13 @@ for option in "" --rolling; do
   [ "$(grep -c 'closed at' out)" = 1000 ]
 done
 
+# A dead sensor at 1,000 cm only keeps the first 100 gates open, and the rest shut before the water.
+sed 's/"type": "jam".*}]/"type": "silence", "gate": "G1", "from_second": 0}]/' tight.json > dead.json
+for option in "" --rolling; do
+  expect_exit 1 "$PROGRAM" $option dead.json
+  [ "$(grep -c '^G[0-9]* *0 cm .*closed at' out)" = 900 ]
+done
+
 # The largest numbers that a drill file may have.
 write_drill 3 1000000000 1000000000 1000000000 1000000000
 expect_exit 0 "$PROGRAM" drill.json
