@@ -1,17 +1,13 @@
 # Notes
 
 ## Open questions about the spec
-- **May an order be shorter than `shortest_order_cm` where waiting would leave a gate open for good?**
-  The ticket only excepts an order to 0 cm. Taken to the letter, that leaves gates above the plan
-  beside a stuck or silent one, and can stall a sound barrier whose neighbors may differ by less than
-  the shortest order. Rules 5 and 10 outrank it, so a short order is given in the three cases under
-  "Other rules".
-- **Should a gate wait for a silent neighbor to make room, even as the water comes?** For now it does,
-  as the ticket says, since the sensor may come back. So gates near it can be more open to the water
-  than the plan allows for, and only go down to it once the wait for sensors is over.
+- **May a gate of a stage still wait for room after the stage has begun?** The ticket decides who's
+  ready as a stage begins. But if a sensor comes back while a ready gate waits for power, a moving
+  neighbor may then be all that keeps its order short, and starting it would break rule 11. For now
+  rule 11 wins: the gate stays in its stage, and waits for that neighbor. That can lengthen the stage.
 
 ## Rules that must always hold
-Rules 1 to 8, 11 and 12 hold both in stages and when rolling.
+Rules 1 to 8 and 11 to 14 hold both in stages and when rolling.
 
 1. No order could put neighboring gates further apart than is allowed, even if one of them stops.
 2. A gate with a silent sensor is taken to be anywhere along its last ordered movement, and is never
@@ -30,6 +26,9 @@ Rules 1 to 8, 11 and 12 hold both in stages and when rolling.
 11. No motor is started for too short an order when waiting for a moving neighbor would give it a long
     enough one.
 12. A gate that's waiting for room takes no power, and keeps no other gate from starting.
+13. A gate only waits for room while a neighbor that's in its way is moving or ready. In stages, one
+    that waits as a stage begins sits that stage out.
+14. Whenever a sensor delays a gate's report of its arrival, the timeline says so.
 
 ## Other rules
 - All the gates share one sill, so their difference in height is their difference in opening. They're
@@ -40,13 +39,6 @@ Rules 1 to 8, 11 and 12 hold both in stages and when rolling.
   movement. A gate doesn't move with its motor off, so its last report stands, or the opening in the
   file. So the gate gets one more order, and one that's shut still counts as closed.
 - A gate with a silent sensor gets no new order until it reports.
-- An order that's too short, and doesn't close its gate, is only given in these cases:
-  - It takes the gate as low as the gates that were given up will ever let it go.
-  - Two resting neighbors are each waiting for the other to make room. The more open one goes first,
-    once it's waiting for no other gate. On a tie, that's the one that is first, third, fifth and so
-    on in the row.
-  - The drill would otherwise end, with a sensor silent. Then the most open gate that can move goes
-    alone, or the earliest in the row on a tie.
 - A jammed motor draws its running power.
 - Closing goes on after the water arrives.
 - The predicted level is only shown.

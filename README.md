@@ -32,8 +32,8 @@ the water" is the opening when the water arrives, and "Opening left" is the one 
 With `--rolling`, no gate waits for a stage to end. It works with `-v`, `--speed` and standard input.
 
 - Orders are given in every second. A gate is ready if its motor is off, it's neither silent nor
-  given up, and it can safely go down by an order that isn't too short. That may be in the very
-  second that it or a neighbor reports, or that it turns to its backup drive.
+  given up, it can safely go down, and it isn't waiting for room. That may be in the very second that
+  it or a neighbor reports, that a neighbor falls silent, or that it turns to its backup drive.
 - An order goes as far as it would in a stage, and isn't lengthened once given. A moving or silent
   neighbor counts as at the top of its movement.
 - Ready gates are offered power by the time that they still need, longest first, and in row order on
@@ -57,20 +57,19 @@ Rolling isn't always quicker, so run a drill both ways:
   sound gates can take 12:28 rolling and 7:28 in stages, with 24 starts each.
 
 ## Sparing the motors
-Every start wears a motor, so a site may set `shortest_order_cm`. An order that would be shorter isn't
-given, on either drive, and its gate waits for its neighbors to make room. Meanwhile it takes no
-power, and nothing is printed for it. In stages, it sits out any stage that begins with its order too
-short. Rolling, it's ready in the very second that its order is long enough.
+Every start wears a motor, so a site may set `shortest_order_cm`. A gate whose order would be shorter
+waits for room, on either drive, but only for a neighbor that's coming:
 
-An order that takes a gate to 0 cm is given, however short. So that no gate is left more open than it
-has to be, a short order is also given:
+- A neighbor is in a gate's way if it keeps that gate both from an order of `shortest_order_cm` and
+  from reaching the latest plan, or 0 cm if there's none. It counts as at the top of its movement.
+- A gate that could go down waits only if a neighbor that's in its way is moving or ready. Otherwise
+  it's ready, however short its order. So it never waits for a neighbor that's silent, given up or
+  itself waiting for room. A neighbor that only lacks power is ready.
+- Where two resting neighbors are each in the other's way, the more open one doesn't wait for the
+  other. On a tie, that's the one that is first, third, fifth and so on in the row.
 
-- if it takes the gate as low as the gates that were given up will ever let it go.
-- to one of two neighbors that are each waiting for the other. That takes a pair whose allowed
-  difference is less than the shortest order.
-- if the drill would otherwise end, with a gate still waiting on a silent sensor. That's after the
-  water has arrived, so gates can be far more open to the water than the plan says. Each may be
-  waiting for the one before it, so one silent sensor can hold a whole row open until then.
+A waiting gate takes no power, and nothing is printed for it. Rolling, all this is decided in every
+second. In stages, it's decided as a stage begins, and a gate that has to wait sits that stage out.
 
 **A shortest order near or above the allowed difference can about double the closing time,** since
 neighbors then take turns to move. Six level gates that may differ by 30 cm close at 4:02 with a
@@ -85,6 +84,13 @@ water doesn't change "Open to the water". A drill that ends with a sensor silent
 line of its timeline:
 
       5:49  The wait for silent sensors is over.
+
+A dropout that ends within `patience_seconds` of when a gate should have arrived gets no "sensor is
+silent" line, but can still make a barrier late. So if it delays that gate's report, the timeline says
+so, with or without `-v`. The delay counts from the second in which the gate's start and travel should
+have ended. A gate that sticks gets no such line.
+
+      3:27  G1's sensor dropped out, which delayed its report by 0:04.
 
 ## The drill file
 It's JSON, as in [drills/storm.json](drills/storm.json), and `-` reads it from standard input. All
@@ -110,9 +116,9 @@ The proofs hold for any barrier, and all but 9 and 10 hold both in stages and wh
 about what the worker knows and orders, and that this matches the simulated gates is only tested.
 The numbers are those of the rules in NOTES.md.
 
-For 9, 11 and 12, what's proved is the choice of which gates to start. It's only tested that the
-worker makes that choice whenever it should, tells it rightly whether a sensor is still awaited,
-starts just those gates, and orders each as far as the choice assumed.
+For 9, 12 and 13, what's proved is the choice of which gates to start. It's only tested that the
+worker makes that choice whenever it should, starts just those gates, and orders each as far as the
+choice assumed.
 
 1. **Neighbors stay close.** Proved: no order could put neighbors further apart than is allowed,
    wherever along its order each stops, and the worker starts no motor without such an order.
@@ -130,8 +136,8 @@ starts just those gates, and orders each as far as the choice assumed.
    is then where the last plan announced says, or shut if there was none. A silent gate counts as at
    its widest. No safe ending has any gate lower, unless it moves a stuck or silent one. That holds
    whatever the shortest order is, but only when the drill ends, which may be long after the water
-   arrives. An order for a resting, open gate is only refused if a neighbor or the power rules it
-   out. Only tested: that each plan is printed rightly, and before any order that needs it.
+   arrives. An order for a resting, open gate is only refused if a neighbor, the power or rule 11
+   rules it out. Only tested: that each plan is printed rightly, and before any order that needs it.
 6. **The report shows no gate as more closed than it is.** Proved, given the worker's results: each
    gate's row has the whole range that it may be in, at both times, and its pair's own limit. No gate
    is called closed, and nor is the barrier, while it may be open. A drill that runs exits with 0 if
@@ -146,20 +152,22 @@ starts just those gates, and orders each as far as the choice assumed.
    tested: that a drill does end, and in the first second that it may.
 9. **Rolling, no ready gate waits for power that's there.** Proved: the gates that are chosen to start
    are ready and fit the power together, and no other ready gate could start on what they leave. A
-   start takes just its own power, and changes no other gate's order. Only tested: that it makes no
-   other gate ready, and the order in which power is offered.
+   start takes just its own power, and changes no other gate's order. Only tested: that it doesn't
+   change which other gates are ready, and the order in which power is offered.
 10. **Both ways leave the same openings.** Proved: two endings with no sensor silent have each gate at
     the same opening, provided that neither took a gate below where it was given up in the other.
     Only tested: that real drills meet that condition, which rests on the simulated jams.
-11. **No short order that could have waited.** Proved: a gate is only chosen for too short an order if
-    that would still be too short once every moving or ready neighbor had arrived. Even then, the
-    order takes it as low as it can ever go, or it and a neighbor block each other, or it's the only
-    ready gate, with every motor off and no sensor awaited. Only tested: that those orders are given
-    as soon as they may be, and to the right gate.
+11. **No short order that could have waited.** Proved: an order that doesn't close its gate is only too
+    short if it still would be once every moving neighbor had arrived. When the gates are chosen, that
+    goes for ready neighbors too. A silent neighbor counts as staying at the top of its movement.
 12. **A waiting gate takes no power from the others.** Proved: a gate whose order is long enough, or
     closes it, is always ready. A stage has just the ready gates, and a rolling closure offers power
-    to no other. A waiting gate does still limit how far its neighbors may go, so they may have to
-    wait too. Only tested: that two neighbors never wait for each other.
+    to no other. A waiting gate does still limit how far its neighbors may go.
+13. **No gate waits for a neighbor that isn't coming.** Proved: a gate that could go down is left
+    waiting just if a neighbor that's in its way is moving or ready. So with every motor off, some gate
+    is ready unless all are as low as the plan allows, whichever sensors are silent. Only tested: which
+    of two neighbors goes first when each is in the other's way.
+14. **A delayed report is shown.** Only tested.
 
 Also proved: a drill that's accepted begins with its neighbors close enough, and has the power to
 start each drive. The limits that the worker keeps to are the ones that were read from the file.
@@ -172,7 +180,7 @@ and just the gates that are shut have a closing time.
 Besides examples, the tests run generated drills of up to six gates, with up to three jams to a
 drive and three silences to a sensor, both ways, with and without a shortest order. Each event is
 checked against the rules and the real openings, each plan, line of openings, ending, last second
-and turn for power against a slow model, the simulator's measurements against another, and what the
-command prints against what happened. In a rolling drill, the order of events within each second is
-checked too. How soon a jam is noticed, `--speed` and waits of over 300 seconds are only tested by
-examples.
+and turn for power against a slow model, the simulator's measurements against another, each arrival
+against the second that it was due, and what the command prints against what happened. In a rolling
+drill, the order of events within each second is checked too. How soon a jam is noticed, `--speed` and
+waits of over 300 seconds are only tested by examples.
