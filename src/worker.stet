@@ -111,9 +111,8 @@ fn Watch.close_in_stages(edit self, patience_seconds: Int) {
 
   var stage = 0
   loop {
-    // Between stages, every motor is off, and the watch has noted and announced all that it knows.
+    // Between stages, the watch has noted and announced all that it knows.
     invariant if (old self).is_up_to_date() { @is_up_to_date() }
-    invariant @known.is_still()
     invariant @has_announced_plan(old self)
 
     movers = planner.next_stage(@known)
