@@ -70,6 +70,8 @@ waits for room, on either drive, but only for a neighbor that's coming:
 
 A waiting gate takes no power, and nothing is printed for it. Rolling, all this is decided in every
 second. In stages, it's decided as a stage begins, and a gate that has to wait sits that stage out.
+If a sensor comes back while a gate of the stage waits for power, that gate still isn't started for a
+short order that a moving neighbor is about to make long enough.
 
 **A shortest order near or above the allowed difference can about double the closing time,** since
 neighbors then take turns to move. Six level gates that may differ by 30 cm close at 4:02 with a
