@@ -1,21 +1,15 @@
 # Notes
 
-## Open questions about the spec
-- **May a gate of a stage still wait for room after the stage has begun?** The ticket decides who's
-  ready as a stage begins. But if a sensor comes back while a ready gate waits for power, a moving
-  neighbor may then be all that keeps its order short, and starting it would break rule 11. For now
-  rule 11 wins: the gate stays in its stage, and waits for that neighbor. That can lengthen the stage.
-
 ## Rules that must always hold
-Rules 1 to 8 and 11 to 14 hold both in stages and when rolling.
+All but rule 9 hold both in stages and when rolling.
 
 1. No order could put neighboring gates further apart than is allowed, even if one of them stops.
-2. A gate with a silent sensor is taken to be anywhere along its last ordered movement, and is never
-   called closed, however long it has been waited for.
+2. Until a silent sensor reports, its gate is taken to be anywhere along its last ordered movement,
+   gets no new order, and is never called closed.
 3. Starting a motor never takes the load above the available power.
 4. A gate that sticks is tried on its backup drive before it's given up.
-5. When a gate is given up, the others still close as far as rule 1 lets them. Whatever the shortest
-   order is, a drill ends with each gate where the last plan says, or shut if there was none.
+5. When a gate is given up, the others still close as far as rule 1 lets them. A drill ends with each
+   gate where the last plan says, or shut if there was none.
 6. The report never shows a gate as more closed than it is.
 7. A drill never ends with a sensor silent before the water has arrived and that sensor has had its
    whole wait.
@@ -23,12 +17,10 @@ Rules 1 to 8 and 11 to 14 hold both in stages and when rolling.
 9. In a rolling drill, no second ends with a ready gate waiting whose motor could start on the power
    that's left.
 10. If a drill ends with no sensor silent both ways, it leaves each gate at the same opening both ways.
-11. No motor is started for too short an order when waiting for a moving neighbor would give it a long
-    enough one.
-12. A gate that's waiting for room takes no power, and keeps no other gate from starting.
-13. A gate only waits for room while a neighbor that's in its way is moving or ready. In stages, one
-    that waits as a stage begins sits that stage out.
-14. Whenever a sensor delays a gate's report of its arrival, the timeline says so.
+11. A gate waits for room only while a neighbor that's in its way is moving or ready, and meanwhile
+    takes no power and keeps no other gate from starting. No motor is started for too short an order
+    when waiting for a moving neighbor would give it a long enough one, even if that lengthens a stage.
+12. Whenever a sensor delays a gate's report of its arrival, the timeline says so.
 
 ## Other rules
 - All the gates share one sill, so their difference in height is their difference in opening. They're
@@ -38,7 +30,6 @@ Rules 1 to 8 and 11 to 14 hold both in stages and when rolling.
 - A sensor that fails while its gate rests isn't silent until it misses the report at the end of a
   movement. A gate doesn't move with its motor off, so its last report stands, or the opening in the
   file. So the gate gets one more order, and one that's shut still counts as closed.
-- A gate with a silent sensor gets no new order until it reports.
 - A jammed motor draws its running power.
 - Closing goes on after the water arrives.
 - The predicted level is only shown.

@@ -71,7 +71,8 @@ waits for room, on either drive, but only for a neighbor that's coming:
 A waiting gate takes no power, and nothing is printed for it. Rolling, all this is decided in every
 second. In stages, it's decided as a stage begins, and a gate that has to wait sits that stage out.
 If a sensor comes back while a gate of the stage waits for power, that gate still isn't started for a
-short order that a moving neighbor is about to make long enough.
+short order that a moving neighbor is about to make long enough. It stays in its stage and waits for
+that neighbor, even if that lengthens the stage.
 
 **A shortest order near or above the allowed difference can about double the closing time,** since
 neighbors then take turns to move. Six level gates that may differ by 30 cm close at 4:02 with a
@@ -118,7 +119,7 @@ The proofs hold for any barrier, and all but 9 and 10 hold both in stages and wh
 about what the worker knows and orders, and that this matches the simulated gates is only tested.
 The numbers are those of the rules in NOTES.md.
 
-For 9, 12 and 13, what's proved is the choice of which gates to start. It's only tested that the
+For 9, and for who waits in 11, what's proved is the choice of which gates to start. It's only tested that the
 worker makes that choice whenever it should, starts just those gates, and orders each as far as the
 choice assumed.
 
@@ -162,14 +163,14 @@ choice assumed.
 11. **No short order that could have waited.** Proved: an order that doesn't close its gate is only too
     short if it still would be once every moving neighbor had arrived. When the gates are chosen, that
     goes for ready neighbors too. A silent neighbor counts as staying at the top of its movement.
-12. **A waiting gate takes no power from the others.** Proved: a gate whose order is long enough, or
+    **A waiting gate takes no power from the others.** Proved: a gate whose order is long enough, or
     closes it, is always ready. A stage has just the ready gates, and a rolling closure offers power
     to no other. A waiting gate does still limit how far its neighbors may go.
-13. **No gate waits for a neighbor that isn't coming.** Proved: a gate that could go down is left
+    **No gate waits for a neighbor that isn't coming.** Proved: a gate that could go down is left
     waiting just if a neighbor that's in its way is moving or ready. So with every motor off, some gate
     is ready unless all are as low as the plan allows, whichever sensors are silent. Only tested: which
     of two neighbors goes first when each is in the other's way.
-14. **A delayed report is shown.** Only tested.
+12. **A delayed report is shown.** Only tested.
 
 Also proved: a drill that's accepted begins with its neighbors close enough, and has the power to
 start each drive. The limits that the worker keeps to are the ones that were read from the file.
