@@ -1,12 +1,12 @@
 // Dropouts that delay a report, through the real main, with all that it prints.
 import server/scenarios { CommandResult }
 import ./rolling { expect_result }
-import ./samples { heavy_drill, heavy_site, jam, silence }
+import ./samples { drill_with, heavy_site, jam, silence }
 import ./site { Site }
 
 test "a barrier that's only late because of a sensor says so, even without -v" with scenarios {
   site = Site { ..heavy_site([400, 400]), max_difference_cm: 400, step_cm: 400 }
-  drill = heavy_drill(site, [silence("G1", 203, 207)], arrives_at_second: 205)
+  drill = drill_with(site, [silence("G1", 203, 207)], arrives_at_second: 205, level_cm: 320)
   stdout = """
       0:00  Water at 320 cm is due at 3:25.
       0:00  Openings, cm:   400  400
@@ -37,7 +37,7 @@ test "no delay is shown for a sensor that's called silent or back in time, or a 
     jam("G5", :main, 1),
   ]
 
-  drill = heavy_drill(heavy_site([50, 50, 50, 50, 50]), faults, arrives_at_second: 60)
+  drill = drill_with(heavy_site([50, 50, 50, 50, 50]), faults, arrives_at_second: 60, level_cm: 320)
   stdout = """
       0:00  Water at 320 cm is due at 1:00.
       0:00  Openings, cm:   50  50  50  50  50

@@ -1,14 +1,14 @@
-import ./samples { jam, silence, two_gates, two_gates_with }
+import ./samples { jam, silence, sample_file, sample_file_with }
 
 // Returns why the sample is refused once `from` is replaced by `to`.
 fn refusal(from: Str, to: Str) -> Text {
-  expect two_gates.contains(from)
-  _ = parse(two_gates.replace(from, to)) catch e { return e.message }
+  expect sample_file.contains(from)
+  _ = parse(sample_file.replace(from, to)) catch e { return e.message }
   "accepted"
 }
 
 test "a drill file is read" {
-  drill = parse(two_gates)
+  drill = parse(sample_file)
   expect drill.water == Water { level_cm: 300, arrives_at_second: 120 }
   expect drill.barrier.gates.map(gate => gate.backup is not none) == [true, false]
 }
@@ -23,9 +23,9 @@ test "a number that's out of range is refused" {
 fn wait_and_step(value: Str) -> Text { "\"sensor_wait_seconds\": {value}, \"step_cm\"" }
 
 test "the wait for a sensor is 300 seconds, unless the file gives one of up to a day" {
-  expect parse(two_gates).barrier.sensor_wait_seconds == 300
+  expect parse(sample_file).barrier.sensor_wait_seconds == 300
   seconds = each(0, 1, 86_400)
-  drill = parse(two_gates.replace(`"step_cm"`, wait_and_step("{seconds}")))
+  drill = parse(sample_file.replace(`"step_cm"`, wait_and_step("{seconds}")))
   expect drill.barrier.sensor_wait_seconds == seconds
 }
 
@@ -37,9 +37,9 @@ test "any other wait is refused, by the field's name" {
 fn shortest_and_step(value: Str) -> Text { "\"shortest_order_cm\": {value}, \"step_cm\"" }
 
 test "the shortest order is 1 cm, unless the file gives one of up to a step" {
-  expect parse(two_gates).barrier.shortest_order_cm == 1
+  expect parse(sample_file).barrier.shortest_order_cm == 1
   cm = each(1, 2, 20)
-  drill = parse(two_gates.replace(`"step_cm"`, shortest_and_step("{cm}")))
+  drill = parse(sample_file.replace(`"step_cm"`, shortest_and_step("{cm}")))
   expect drill.barrier.shortest_order_cm == cm
 }
 
@@ -62,7 +62,7 @@ test "spaces around a name, or another way to type an accent, don't make it a ne
   twin = each("West ", " West")
   expect refusal("East", twin) == "two gates are named {twin}"
 
-  accented = two_gates.replace("West", `\u00c9cluse`).replace("East", `E\u0301cluse`)
+  accented = sample_file.replace("West", `\u00c9cluse`).replace("East", `E\u0301cluse`)
   expect parse(accented) fails Invalid { message: "two gates are named E\u{301}cluse" }
 }
 
@@ -92,21 +92,21 @@ test "the last gate has no next one to be compared with" {
 
 test "a jam has to name a gate and a drive that exist" {
   fault = `{"type": "jam", "gate": "West", "drive": "backup", "at_cm": 25}`
-  expect parse(two_gates_with(fault)).faults == [jam("West", :backup, 25)]
-  expect parse(two_gates_with(fault.replace("West", "East"))) fails Invalid {
+  expect parse(sample_file_with(fault)).faults == [jam("West", :backup, 25)]
+  expect parse(sample_file_with(fault.replace("West", "East"))) fails Invalid {
     message: "East has no backup drive to jam",
   }
 
-  expect parse(two_gates_with(fault.replace("West", "South"))) fails Invalid {
+  expect parse(sample_file_with(fault.replace("West", "South"))) fails Invalid {
     message: "a fault names South, which isn't a gate",
   }
 }
 
 test "a silence has to name a gate, and end after it begins" {
   fault = `{"type": "silence", "gate": "East", "from_second": 5, "until_second": 6}`
-  expect parse(two_gates_with(fault)).faults == [silence("East", 5, 6)]
-  expect parse(two_gates_with(fault.replace("6", "5"))) fails Invalid { .. }
-  expect parse(two_gates_with(fault.replace("East", "South"))) fails Invalid {
+  expect parse(sample_file_with(fault)).faults == [silence("East", 5, 6)]
+  expect parse(sample_file_with(fault.replace("6", "5"))) fails Invalid { .. }
+  expect parse(sample_file_with(fault.replace("East", "South"))) fails Invalid {
     message: "a fault names South, which isn't a gate",
   }
 }
@@ -115,7 +115,7 @@ test "a bad fault is refused wherever it's listed" {
   good = `{"type": "jam", "gate": "West", "drive": "main", "at_cm": 25}`
   var faults: List<Text> = [good, good]
   faults.insert(each(0..3), good.replace("West", "South"))
-  expect parse(two_gates_with(faults.join(","))) fails Invalid {
+  expect parse(sample_file_with(faults.join(","))) fails Invalid {
     message: "a fault names South, which isn't a gate",
   }
 }

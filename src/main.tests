@@ -1,15 +1,15 @@
 // These tests run the real main on a simulated machine.
 import server/scenarios { CommandResult, run_command, start_command, wait }
-import ./samples { two_gates, two_gates_with }
+import ./samples { sample_file, sample_file_with }
 
 fn with_tool(scene: fn()) {
-  scenarios.run(main, autostart: false, files: [("drill.json", two_gates)], scene)
+  scenarios.run(main, autostart: false, files: [("drill.json", sample_file)], scene)
 }
 
 test "a drill is read from a file or from standard input" with scenarios {
   with_tool(() => {
     expect run_command("drill.json").exit_code == 0
-    expect run_command("-", input: two_gates) == run_command("drill.json")
+    expect run_command("-", input: sample_file) == run_command("drill.json")
   })
 }
 
@@ -17,7 +17,7 @@ test "a drill that can't be read or run exits with 2" with scenarios {
   with_tool(() => {
     expect run_command("x")
       == CommandResult { exit_code: 2, stderr: "barrier-drill: \"x\": no such file or folder\n" }
-    expect run_command("-", input: two_gates.replace("East", "West"))
+    expect run_command("-", input: sample_file.replace("East", "West"))
       == CommandResult { exit_code: 2, stderr: "barrier-drill: two gates are named West\n" }
     expect run_command("").exit_code == 2
     expect run_command("drill.json --speed 0").exit_code == 2
@@ -60,10 +60,10 @@ test "a gate that closes as the water arrives is in time, and a second later is 
     with scenarios {
   with_tool(() => {
     due_at = `"arrives_at_second": `
-    just = run_command("-", input: two_gates.replace(due_at + "120", due_at + "66"))
+    just = run_command("-", input: sample_file.replace(due_at + "120", due_at + "66"))
     expect just.exit_code == 0 and just.stdout.ends_with("CLOSED IN TIME, with 0:00 to spare.\n")
 
-    late = run_command("-", input: two_gates.replace(due_at + "120", due_at + "65"))
+    late = run_command("-", input: sample_file.replace(due_at + "120", due_at + "65"))
     expect late.exit_code == 1
     expect late.stdout.contains("  1:05  The water arrives.\n")
     expect late.stdout.contains("West         0 to 20 cm          0 cm")
@@ -72,7 +72,7 @@ test "a gate that closes as the water arrives is in time, and a second later is 
 }
 
 test "a gate that sticks holds its neighbor open" with scenarios {
-  drill_file = two_gates_with(`{"type": "jam", "gate": "East", "drive": "main", "at_cm": 45}`)
+  drill_file = sample_file_with(`{"type": "jam", "gate": "East", "drive": "main", "at_cm": 45}`)
   expected = """
       0:00  Water at 300 cm is due at 2:00.
       0:00  Openings, cm:   60  50
@@ -96,7 +96,7 @@ test "a gate that sticks holds its neighbor open" with scenarios {
 }
 
 test "a gate that closed without saying so isn't reported as closed" with scenarios {
-  drill_file = two_gates_with(`{"type": "silence", "gate": "East", "from_second": 50}`)
+  drill_file = sample_file_with(`{"type": "silence", "gate": "East", "from_second": 50}`)
   with_tool(() => {
     ending = run_command("-", input: drill_file)
     expect ending.exit_code == 1
@@ -110,7 +110,7 @@ test "a gate that closed without saying so isn't reported as closed" with scenar
 // East is missed at 0:58.
 test "a drill that ends with a sensor silent says so once, with or without --verbose"
     with scenarios {
-  drill_file = two_gates_with(`{"type": "silence", "gate": "East", "from_second": 50}`)
+  drill_file = sample_file_with(`{"type": "silence", "gate": "East", "from_second": 50}`)
   with_tool(() => {
     printed = run_command(each("-", "- --verbose"), input: drill_file).stdout
     expect printed.contains(
@@ -142,6 +142,6 @@ test "--rolling works with standard input and with --speed" with scenarios {
     expect process.stdout().ends_with("  1:00  Openings, cm:   20v  0\n")
     expect process.wait_for_exit(1s) is none
     expect process.wait_for_exit(2s) == 0
-    expect process.stdout() == run_command("- --rolling", input: two_gates).stdout
+    expect process.stdout() == run_command("- --rolling", input: sample_file).stdout
   })
 }

@@ -3,18 +3,8 @@ import json
 import server/scenarios { CommandResult, run_command }
 import ./drill { Drill }
 import ./main
-import ./samples { backup_drive, drill_with, heavy_drill, heavy_site, jam, main_drive, silence }
-import ./site { Cm, Drive, Gate, Site }
-
-pub fn site_named(names: [Str], openings: [Cm], available_kw: Int) -> Site {
-  gates = List.filled_by(names.size, at => Gate {
-    name: names[at],
-    opening_cm: openings[at],
-    main: main_drive,
-  })
-
-  Site { available_kw, max_difference_cm: 30, step_cm: 20, gates }
-}
+import ./samples { backup_drive, drill_with, heavy_site, jam, main_drive, silence, site_named }
+import ./site { Cm, Drive, Site }
 
 fn two_gates(openings: [Cm]) -> Site { site_named(["West", "East"], openings, available_kw: 100) }
 
@@ -275,7 +265,7 @@ test "small motors can keep a large one from its power, so that rolling is slowe
   site.gates[0].main = Drive { cm_per_minute: 60, start_kw: 300, start_seconds: 3, run_kw: 55 }
   site.gates[1].main = Drive { cm_per_minute: 60, start_kw: 60, start_seconds: 3, run_kw: 40 }
   site.gates[2].main = Drive { cm_per_minute: 70, start_kw: 60, start_seconds: 3, run_kw: 40 }
-  drill = heavy_drill(site, arrives_at_second: 600)
+  drill = drill_with(site, arrives_at_second: 600, level_cm: 320)
   expect_closing("", drill, ends_at: "7:28", start_count: 24)
   expect_closing("--rolling", drill, ends_at: "12:28", start_count: 24)
 

@@ -3,17 +3,17 @@ import json
 import server/scenarios { CommandResult, run_command }
 import ./drill { Drill }
 import ./main
-import ./rolling { expect_closing, expect_result, site_named }
-import ./samples { backup_drive, drill_with, heavy_drill, heavy_site, jam, silence }
+import ./rolling { expect_closing, expect_result }
+import ./samples { backup_drive, drill_with, heavy_site, jam, silence, site_named }
 import ./site { Cm, Drive, Site }
 
 // Gates that move 25 cm at a time, and may be 30 cm apart.
-fn sparing(names: [Str], openings: [Cm], shortest_order_cm: Int) -> Site {
+fn short_order_site(names: [Str], openings: [Cm], shortest_order_cm: Int) -> Site {
   Site { ..site_named(names, openings, available_kw: 200), step_cm: 25, shortest_order_cm }
 }
 
 fn fast_and_slow(shortest_order_cm: Int) -> Site {
-  var site = sparing(["West", "East"], [60, 60], shortest_order_cm)
+  var site = short_order_site(["West", "East"], [60, 60], shortest_order_cm)
   site.gates[0].main.cm_per_minute = 120
   site
 }
@@ -84,7 +84,7 @@ test "an order of exactly the shortest length is given" with scenarios {
 
 // Mid waits for East, so West doesn't wait for Mid.
 test "a gate that waits for room sits out the stage" with scenarios {
-  site = sparing(["West", "Mid", "East"], [40, 60, 80], shortest_order_cm: 15)
+  site = short_order_site(["West", "Mid", "East"], [40, 60, 80], shortest_order_cm: 15)
   drill = drill_with(site, arrives_at_second: 120)
   stdout = """
       0:00  Water at 300 cm is due at 2:00.
@@ -127,7 +127,7 @@ test "a gate that waits for room sits out the stage" with scenarios {
 }
 
 test "an order that closes a gate is given, however short" with scenarios {
-  drill = drill_with(sparing(["Only"], [53], shortest_order_cm: 25), arrives_at_second: 59)
+  drill = drill_with(short_order_site(["Only"], [53], shortest_order_cm: 25), arrives_at_second: 59)
   stdout = """
       0:00  Water at 300 cm is due at 0:59.
       0:00  Openings, cm:   53
@@ -153,7 +153,7 @@ test "an order that closes a gate is given, however short" with scenarios {
 }
 
 test "a gate that's waiting for room leaves the power to others" with scenarios {
-  var site = sparing(["West", "Mid", "East"], [50, 70, 50], shortest_order_cm: 15)
+  var site = short_order_site(["West", "Mid", "East"], [50, 70, 50], shortest_order_cm: 15)
   site.available_kw = 50
   for gate, speed in [30, 120, 120] { site.gates[gate].main.cm_per_minute = speed }
   drill = drill_with(site, arrives_at_second: 200)
@@ -268,7 +268,8 @@ test "a gate doesn't wait for a silent neighbor, whether or not that comes back"
 
 // Mid can never go below 25 cm. It doesn't wait for Lost's sensor, which can't change that.
 test "a short order that takes a gate as low as it can ever go is given at once" with scenarios {
-  var site = sparing(["West", "Mid", "Far", "Lost"], [55, 55, 25, 5], shortest_order_cm: 20)
+  var site =
+    short_order_site(["West", "Mid", "Far", "Lost"], [55, 55, 25, 5], shortest_order_cm: 20)
   site.available_kw = 1000
   faults = [jam("West", :main, 55), silence("Lost", 1)]
   given = orders(each("", "--rolling"), drill_with(site, faults))
@@ -278,14 +279,14 @@ test "a short order that takes a gate as low as it can ever go is given at once"
 
 // East is 10 cm above where West leaves it, and at first Slow only leaves it room for 5.
 test "a gate waits until it can make its last short order in one movement" with scenarios {
-  site = sparing(["West", "East", "Slow"], [55, 35, 60], shortest_order_cm: 20)
+  site = short_order_site(["West", "East", "Slow"], [55, 35, 60], shortest_order_cm: 20)
   given = orders(each("", "--rolling"), drill_with(site, [jam("West", :main, 55)]))
   expect given.filter(order => order.contains("East")) == ["0:27  East is ordered from 35 to 25"]
 }
 
 // No gate has room for more than 10 cm at first. Once its neighbors have had that, B has 20.
 test "of two neighbors that wait for each other, just one is given a short order" with scenarios {
-  site = sparing(["A", "B", "C"], [30, 30, 30], shortest_order_cm: 20)
+  site = short_order_site(["A", "B", "C"], [30, 30, 30], shortest_order_cm: 20)
   drill = drill_with(Site { ..site, max_difference_cm: 10 })
   expect orders(each("", "--rolling"), drill) == [
     "0:00  A is ordered from 30 to 20",
@@ -299,7 +300,7 @@ test "of two neighbors that wait for each other, just one is given a short order
 
 test "the more open of the two goes first, even if none of their orders can be long enough"
     with scenarios {
-  site = sparing(["West", "East"], [18, 20], shortest_order_cm: 25)
+  site = short_order_site(["West", "East"], [18, 20], shortest_order_cm: 25)
   expect orders(each("", "--rolling"), drill_with(Site { ..site, max_difference_cm: 5 })) == [
     "0:00  East is ordered from 20 to 13",
     "0:09  West is ordered from 18 to 8",
@@ -315,7 +316,8 @@ fn slope(gate_count: Size, first_cm: Cm) -> Site {
 }
 
 test "one dead sensor doesn't keep the rest of the row from the plan" with scenarios {
-  drill = heavy_drill(slope(20, first_cm: 400), [silence("G1", 0)], arrives_at_second: 900)
+  drill =
+    drill_with(slope(20, first_cm: 400), [silence("G1", 0)], arrives_at_second: 900, level_cm: 320)
   stdout = """
       0:00  Water at 320 cm is due at 15:00.
       0:00  Openings, cm:   400  399  398  397  396  395  394  393  392  391  390  389  388  387  386  385  384  383  382  381
@@ -369,7 +371,7 @@ test "one dead sensor doesn't keep the rest of the row from the plan" with scena
 }
 
 test "a sound row doesn't set off one gate after another" with scenarios {
-  drill = heavy_drill(slope(20, first_cm: 400), arrives_at_second: 900)
+  drill = drill_with(slope(20, first_cm: 400), arrives_at_second: 900, level_cm: 320)
   for option in ["", "--rolling"] {
     expect_closing(option, drill, ends_at: "7:00", start_count: 160)
   }
@@ -415,7 +417,7 @@ test "a sound row doesn't set off one gate after another" with scenarios {
 }
 
 test "a gate doesn't wait for a neighbor that's waiting itself" with scenarios {
-  drill = heavy_drill(slope(4, first_cm: 100), arrives_at_second: 120)
+  drill = drill_with(slope(4, first_cm: 100), arrives_at_second: 120, level_cm: 320)
   stdout = """
       0:00  Water at 320 cm is due at 2:00.
       0:00  Openings, cm:   100   99   98   97
@@ -454,7 +456,7 @@ test "a gate doesn't wait for a neighbor that's waiting itself" with scenarios {
 
 test "a gate stops waiting in the second that its neighbor falls silent" with scenarios {
   site = Site { ..heavy_site([150, 150, 150]), max_difference_cm: 60, shortest_order_cm: 20 }
-  drill = heavy_drill(site, [silence("G1", 0, 100)], arrives_at_second: 200)
+  drill = drill_with(site, [silence("G1", 0, 100)], arrives_at_second: 200, level_cm: 320)
   stdout = """
       0:00  Water at 320 cm is due at 3:20.
       0:00  Openings, cm:   150  150  150
@@ -502,7 +504,7 @@ test "a gate stops waiting in the second that its neighbor falls silent" with sc
 
 test "in a level row with too little room, the first and third gates go first" with scenarios {
   site = Site { ..heavy_site([60, 60, 60]), max_difference_cm: 30, shortest_order_cm: 40 }
-  drill = heavy_drill(site, arrives_at_second: 120)
+  drill = drill_with(site, arrives_at_second: 120, level_cm: 320)
   stdout = """
       0:00  Water at 320 cm is due at 2:00.
       0:00  Openings, cm:   60  60  60
@@ -541,7 +543,7 @@ test "a gate of a stage isn't started short beside a moving neighbor once the pl
   (back_at, expected) =
     each((41, "1:32  Mid is ordered from 35 to 10"), (42, "0:42  Mid is ordered from 35 to 30"))
 
-  var site = sparing(["West", "Mid", "East"], [60, 60, 60], shortest_order_cm: 20)
+  var site = short_order_site(["West", "Mid", "East"], [60, 60, 60], shortest_order_cm: 20)
   site.gates[2].backup = Drive { ..backup_drive, start_kw: 200, start_seconds: 10 }
   given = orders("", drill_with(site, [silence("West", 1, back_at), jam("East", :main, 55)]))
   expect given[3] == "0:32  East is ordered from 55 to 30" and given[4] == expected
@@ -551,5 +553,5 @@ test "a shortest order just above the allowed difference about doubles the closi
     with scenarios {
   (shortest_order_cm, ends_at, start_count) = each((30, "4:02", 84), (31, "7:31", 51))
   site = Site { ..heavy_site(List.filled(6, 400)), max_difference_cm: 30, shortest_order_cm }
-  expect_closing(each("", "--rolling"), heavy_drill(site), ends_at, start_count)
+  expect_closing(each("", "--rolling"), drill_with(site, level_cm: 320), ends_at, start_count)
 }
