@@ -1,6 +1,6 @@
 // Dropouts that delay a report, through the real main, with all that it prints.
 import server/scenarios { CommandResult }
-import ./rolling { expect_result }
+import ./commands { expect_result }
 import ./samples { drill_with, heavy_site, jam, silence }
 import ./site { Site }
 

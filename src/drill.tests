@@ -1,10 +1,14 @@
-import ./samples { jam, silence, sample_file, sample_file_with }
+import ./samples { jam, silence, sample_file, sample_file_setting, sample_file_with }
+
+fn refusal_of(file: Str) -> Text {
+  _ = parse(file) catch e { return e.message }
+  "accepted"
+}
 
 // Returns why the sample is refused once `from` is replaced by `to`.
 fn refusal(from: Str, to: Str) -> Text {
   expect sample_file.contains(from)
-  _ = parse(sample_file.replace(from, to)) catch e { return e.message }
-  "accepted"
+  refusal_of(sample_file.replace(from, to))
 }
 
 test "a drill file is read" {
@@ -19,33 +23,29 @@ test "a number that's out of range is refused" {
   expect refusal(`"run_kw": 25`, `"run_kw": 61`).contains("run_kw can't be more than start_kw")
 }
 
-// Puts a wait into the sample, in place of the name "step_cm".
-fn wait_and_step(value: Str) -> Text { "\"sensor_wait_seconds\": {value}, \"step_cm\"" }
-
 test "the wait for a sensor is 300 seconds, unless the file gives one of up to a day" {
   expect parse(sample_file).barrier.sensor_wait_seconds == 300
   seconds = each(0, 1, 86_400)
-  drill = parse(sample_file.replace(`"step_cm"`, wait_and_step("{seconds}")))
+  drill = parse(sample_file_setting("sensor_wait_seconds", "{seconds}"))
   expect drill.barrier.sensor_wait_seconds == seconds
 }
 
 test "any other wait is refused, by the field's name" {
   value = each("-1", "86401", "99999999999999999999", "1.5", `"300"`, "null", "true", "[]")
-  expect refusal(`"step_cm"`, wait_and_step(value)).starts_with(`"barrier.sensor_wait_seconds": `)
+  expect refusal_of(sample_file_setting("sensor_wait_seconds", value))
+    .starts_with(`"barrier.sensor_wait_seconds": `)
 }
-
-fn shortest_and_step(value: Str) -> Text { "\"shortest_order_cm\": {value}, \"step_cm\"" }
 
 test "the shortest order is 1 cm, unless the file gives one of up to a step" {
   expect parse(sample_file).barrier.shortest_order_cm == 1
   cm = each(1, 2, 20)
-  drill = parse(sample_file.replace(`"step_cm"`, shortest_and_step("{cm}")))
+  drill = parse(sample_file_setting("shortest_order_cm", "{cm}"))
   expect drill.barrier.shortest_order_cm == cm
 }
 
 test "any other shortest order is refused, by the field's name" {
   value = each("0", "-1", "21", "99999999999999999999", "1.5", `"5"`, "null", "true", "[]")
-  expect refusal(`"step_cm"`, shortest_and_step(value)).contains("shortest_order_cm")
+  expect refusal_of(sample_file_setting("shortest_order_cm", value)).contains("shortest_order_cm")
 }
 
 test "a misspelled field is refused, and not skipped" {

@@ -1,47 +1,16 @@
 // Sensors that drop out, through the real main, with all that it prints.
-import server/scenarios { CommandResult, run_command }
-import ./main
+import server/scenarios { CommandResult }
+import ./commands { expect_result }
+import ./samples { drill_with, silence, site_named }
+import ./site { Site }
 
-// Two sound gates, whose second movements are given until 0:49.
-const two_sound_gates: Str = `
-  {
-    "water": {"level_cm": 300, "arrives_at_second": WATER},
-    "barrier": {
-      "available_kw": 100, "max_difference_cm": 30, "step_cm": 20, WAIT
-      "gates": [
-        {"name": "West", "opening_cm": 60,
-         "main": {"cm_per_minute": 60, "start_kw": 50, "start_seconds": 2, "run_kw": 20}},
-        {"name": "East", "opening_cm": 60,
-         "main": {"cm_per_minute": 60, "start_kw": 50, "start_seconds": 2, "run_kw": 20}}
-      ]
-    },
-    "faults": [FAULTS]
-  }
-  `
-
-fn drill_file(water_second: Int, wait: Int?, faults: [Text]) -> Text {
-  field = if wait is some(seconds) { "\"sensor_wait_seconds\": {seconds}," } else { "" }
-  two_sound_gates
-    .replace("WATER", "{water_second}")
-    .replace("WAIT", field)
-    .replace("FAULTS", faults.join(", "))
-}
-
-fn silence(gate: Str, from: Int, until: Int? = none) -> Text {
-  ending = if until is some(second) { ", \"until_second\": {second}" } else { "" }
-  "\{\"type\": \"silence\", \"gate\": \"{gate}\", \"from_second\": {from}{ending}}"
-}
-
-fn expect_result(drill: Str, expected: CommandResult) {
-  scenarios.run(main.main, autostart: false, files: [("drill.json", drill)], () => {
-    expect run_command("drill.json") == expected
-  })
-}
+// Their second movements are given until 0:49.
+fn two_sound_gates() -> Site { site_named(["West", "East"], [60, 60], available_kw: 100) }
 
 test "two sensors that drop out after the water are waited for, and the barrier closes late"
     with scenarios {
   faults = [silence("West", 42, 52), silence("East", 42, 52)]
-  drill = drill_file(water_second: 30, wait: none, faults)
+  drill = drill_with(two_sound_gates(), faults, arrives_at_second: 30)
   stdout = """
       0:00  Water at 300 cm is due at 0:30.
       0:00  Openings, cm:   60  60
@@ -64,12 +33,13 @@ test "two sensors that drop out after the water are waited for, and the barrier 
     CLOSED LATE, 0:44 after the water arrived.
 
     """
-  expect_result(drill, CommandResult { exit_code: 1, stdout })
+  expect_result("drill.json", drill, CommandResult { exit_code: 1, stdout })
 }
 
 test "sensors that are back in the very second that their wait ends are heard" with scenarios {
   faults = [silence("West", 42, 59), silence("East", 42, 59)]
-  drill = drill_file(water_second: 30, wait: 10, faults)
+  site = Site { ..two_sound_gates(), sensor_wait_seconds: 10 }
+  drill = drill_with(site, faults, arrives_at_second: 30)
   stdout = """
       0:00  Water at 300 cm is due at 0:30.
       0:00  Openings, cm:   60  60
@@ -92,12 +62,13 @@ test "sensors that are back in the very second that their wait ends are heard" w
     CLOSED LATE, 0:51 after the water arrived.
 
     """
-  expect_result(drill, CommandResult { exit_code: 1, stdout })
+  expect_result("drill.json", drill, CommandResult { exit_code: 1, stdout })
 }
 
 test "sensors that would be back a second after their wait aren't" with scenarios {
   faults = [silence("West", 42, 60), silence("East", 42, 60)]
-  drill = drill_file(water_second: 30, wait: 10, faults)
+  site = Site { ..two_sound_gates(), sensor_wait_seconds: 10 }
+  drill = drill_with(site, faults, arrives_at_second: 30)
   stdout = """
       0:00  Water at 300 cm is due at 0:30.
       0:00  Openings, cm:   60  60
@@ -117,12 +88,13 @@ test "sensors that would be back a second after their wait aren't" with scenario
     NOT CLOSED: 2 gates may still be open.
 
     """
-  expect_result(drill, CommandResult { exit_code: 1, stdout })
+  expect_result("drill.json", drill, CommandResult { exit_code: 1, stdout })
 }
 
 test "with a wait of 0, the drill ends as the sensors are missed" with scenarios {
   faults = [silence("West", 42, 50), silence("East", 42, 50)]
-  drill = drill_file(water_second: 30, wait: 0, faults)
+  site = Site { ..two_sound_gates(), sensor_wait_seconds: 0 }
+  drill = drill_with(site, faults, arrives_at_second: 30)
   stdout = """
       0:00  Water at 300 cm is due at 0:30.
       0:00  Openings, cm:   60  60
@@ -142,12 +114,12 @@ test "with a wait of 0, the drill ends as the sensors are missed" with scenarios
     NOT CLOSED: 2 gates may still be open.
 
     """
-  expect_result(drill, CommandResult { exit_code: 1, stdout })
+  expect_result("drill.json", drill, CommandResult { exit_code: 1, stdout })
 }
 
 test "a sensor that never comes back is waited for 300 seconds from its line" with scenarios {
   faults = [silence("West", 42)]
-  drill = drill_file(water_second: 120, wait: none, faults)
+  drill = drill_with(two_sound_gates(), faults, arrives_at_second: 120)
   stdout = """
       0:00  Water at 300 cm is due at 2:00.
       0:00  Openings, cm:   60  60
@@ -167,12 +139,13 @@ test "a sensor that never comes back is waited for 300 seconds from its line" wi
     NOT CLOSED: 2 gates may still be open.
 
     """
-  expect_result(drill, CommandResult { exit_code: 1, stdout })
+  expect_result("drill.json", drill, CommandResult { exit_code: 1, stdout })
 }
 
 test "a wait that's over before the water arrives doesn't end the drill" with scenarios {
   faults = [silence("West", 42)]
-  drill = drill_file(water_second: 120, wait: 10, faults)
+  site = Site { ..two_sound_gates(), sensor_wait_seconds: 10 }
+  drill = drill_with(site, faults, arrives_at_second: 120)
   stdout = """
       0:00  Water at 300 cm is due at 2:00.
       0:00  Openings, cm:   60  60
@@ -192,12 +165,13 @@ test "a wait that's over before the water arrives doesn't end the drill" with sc
     NOT CLOSED: 2 gates may still be open.
 
     """
-  expect_result(drill, CommandResult { exit_code: 1, stdout })
+  expect_result("drill.json", drill, CommandResult { exit_code: 1, stdout })
 }
 
 test "each silence has its own wait, and a sensor is still heard after its wait" with scenarios {
   faults = [silence("West", 42, 55), silence("West", 60), silence("East", 42, 85)]
-  drill = drill_file(water_second: 30, wait: 20, faults)
+  site = Site { ..two_sound_gates(), sensor_wait_seconds: 20 }
+  drill = drill_with(site, faults, arrives_at_second: 30)
   stdout = """
       0:00  Water at 300 cm is due at 0:30.
       0:00  Openings, cm:   60  60
@@ -225,11 +199,5 @@ test "each silence has its own wait, and a sensor is still heard after its wait"
     NOT CLOSED: 1 gate may still be open.
 
     """
-  expect_result(drill, CommandResult { exit_code: 1, stdout })
-}
-
-test "a wait of more than a day is refused" with scenarios {
-  drill = drill_file(water_second: 30, wait: 86_401, faults: [])
-  stderr = "barrier-drill: \"barrier.sensor_wait_seconds\": must be 0 to 86400\n"
-  expect_result(drill, CommandResult { exit_code: 2, stderr })
+  expect_result("drill.json", drill, CommandResult { exit_code: 1, stdout })
 }

@@ -1,8 +1,6 @@
 // Rolling closures, through the real main, with all that it prints.
-import json
-import server/scenarios { CommandResult, run_command }
-import ./drill { Drill }
-import ./main
+import server/scenarios { CommandResult }
+import ./commands { expect_closing, expect_result }
 import ./samples { backup_drive, drill_with, heavy_site, jam, main_drive, silence, site_named }
 import ./site { Cm, Drive, Site }
 
@@ -10,20 +8,6 @@ fn two_gates(openings: [Cm]) -> Site { site_named(["West", "East"], openings, av
 
 fn three_gates(openings: [Cm], available_kw: Int) -> Site {
   site_named(["West", "Mid", "East"], openings, available_kw)
-}
-
-pub fn expect_result(arguments: Str, drill: Drill, expected: CommandResult) {
-  scenarios.run(main.main, autostart: false, files: [("drill.json", json.encode(drill))], () => {
-    expect run_command(arguments) == expected
-  })
-}
-
-pub fn expect_closing(option: Str, drill: Drill, ends_at: Str, start_count: Int) {
-  scenarios.run(main.main, autostart: false, () => {
-    printed = run_command("-v - {option}", input: json.encode(drill)).stdout
-    expect printed.contains("\nCLOSED ") and printed.count(" is ordered ") == start_count
-    expect printed.cut_text("\n\n").0.lines().last()?.words().first() == ends_at
-  })
 }
 
 test "short of power, a rolling closure is in time" with scenarios {

@@ -77,3 +77,9 @@ pub fn silence(gate: Str, from_second: Amount, until_second: Amount? = none) -> 
 pub fn sample_file_with(faults: Str) -> Text {
   sample_file.replace(`"water"`, "\"faults\": [{faults}], \"water\"")
 }
+
+// Returns the sample file, with one more field of its barrier. The value is JSON, and may be one
+// that no Site could hold.
+pub fn sample_file_setting(field: Str, value: Str) -> Text {
+  sample_file.replace(`"step_cm"`, "\"{field}\": {value}, \"step_cm\"")
+}

@@ -1,9 +1,6 @@
 // Drills with a shortest order, through the real main, with all that it prints.
-import json
-import server/scenarios { CommandResult, run_command }
-import ./drill { Drill }
-import ./main
-import ./rolling { expect_closing, expect_result }
+import server/scenarios { CommandResult }
+import ./commands { expect_closing, expect_result, orders }
 import ./samples { backup_drive, drill_with, heavy_site, jam, silence, site_named }
 import ./site { Cm, Drive, Site }
 
@@ -223,32 +220,6 @@ test "a backup drive waits for room too" with scenarios {
 
     """
   expect_result("--rolling -v drill.json", drill, CommandResult { exit_code: 0, stdout })
-}
-
-test "a shortest order of 0, or of more than a step, is refused" with scenarios {
-  (arguments, cm, why) = each(
-    ("-", 26, `"barrier": shortest_order_cm can't be more than step_cm`),
-    ("--rolling -", 0, `"barrier.shortest_order_cm": must be 1 to 1000000000`),
-  )
-
-  file = json.encode(drill_with(fast_and_slow(shortest_order_cm: 6)))
-  input = file.replace(`"shortest_order_cm":6`, "\"shortest_order_cm\":{cm}")
-  scenarios.run(main.main, autostart: false, () => {
-    expect run_command(arguments, input: input)
-      == CommandResult { exit_code: 2, stderr: "barrier-drill: {why}\n" }
-  })
-}
-
-// Returns the orders that a drill prints.
-fn orders(option: Str, drill: Drill) -> List<Text> {
-  var found = List<Text>()
-  scenarios.run(main.main, autostart: false, () => {
-    for line in run_command("-v - {option}", input: json.encode(drill)).stdout.lines() {
-      if line.contains(" is ordered ") { found.push(line.trim().cut_text(" cm on its ").0) }
-    }
-  })
-
-  found
 }
 
 // West is missed at 0:20. East reports at 0:27, 5 cm above the new plan.
