@@ -237,8 +237,8 @@ test "a gate doesn't wait for a silent neighbor, whether or not that comes back"
   expect orders(option, drill_with(site, [silence("West", 1)], arrives_at_second: 120)) == first
 }
 
-// Mid can never go below 25 cm. It doesn't wait for Lost's sensor, which can't change that.
-test "a short order that takes a gate as low as it can ever go is given at once" with scenarios {
+// West is given up at 55 cm, so Mid's plan is 25 cm. No neighbor keeps it from that.
+test "a short order that reaches the plan is given at once" with scenarios {
   var site =
     short_order_site(["West", "Mid", "Far", "Lost"], [55, 55, 25, 5], shortest_order_cm: 20)
   site.available_kw = 1000

@@ -56,7 +56,7 @@ pub data Site {
   available_kw: Positive,
   max_difference_cm: Positive,
   step_cm: Positive,  // the longest movement that one order may ask for
-  shortest_order_cm: Positive = 1,  // a gate waits for room sooner than move less than this
+  shortest_order_cm: Positive = 1,  // a shorter order waits, but only if room is coming
   patience_seconds: Amount = 5,  // how far a gate may fall behind before its motor is stopped
   sensor_wait_seconds: WaitSeconds = 300,  // the least that a silent sensor is waited for
   gates: Row,

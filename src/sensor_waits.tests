@@ -1,4 +1,4 @@
-// Sensors that drop out, through the real main, with all that it prints.
+// The wait for silent sensors, through the real main, with all that it prints.
 import server/scenarios { CommandResult }
 import ./commands { expect_result }
 import ./samples { drill_with, silence, site_named }
@@ -7,7 +7,7 @@ import ./site { Site }
 // Their second movements are given until 0:49.
 fn two_sound_gates() -> Site { site_named(["West", "East"], [60, 60], available_kw: 100) }
 
-test "two sensors that drop out after the water are waited for, and the barrier closes late"
+test "two sensors that fall silent after the water are waited for, and the barrier closes late"
     with scenarios {
   faults = [silence("West", 42, 52), silence("East", 42, 52)]
   drill = drill_with(two_sound_gates(), faults, arrives_at_second: 30)
