@@ -201,3 +201,20 @@ test "each silence has its own wait, and a sensor is still heard after its wait"
     """
   expect_result("drill.json", drill, CommandResult { exit_code: 1, stdout })
 }
+
+test "a barrier that's already shut doesn't wait for a dead sensor" with scenarios {
+  site = site_named(["Only"], [0], available_kw: 200)
+  drill = drill_with(site, [silence("Only", 0)], arrives_at_second: 180)
+  stdout = """
+      0:00  Water at 300 cm is due at 3:00.
+      0:00  Openings, cm:   0
+
+    Gate  Open to the water  Opening left  Widest gap to next  State
+    Only               0 cm          0 cm                      closed at 0:00
+
+    Peak load: 0 of 200 kW.
+    CLOSED IN TIME, with 3:00 to spare.
+
+    """
+  expect_result("--rolling drill.json", drill, CommandResult { exit_code: 0, stdout })
+}

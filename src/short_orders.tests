@@ -1,6 +1,7 @@
 // Drills with a shortest order, through the real main, with all that it prints.
 import server/scenarios { CommandResult }
 import ./commands { expect_closing, expect_result, orders }
+import ./drill { Drill }
 import ./samples { backup_drive, drill_with, heavy_site, jam, silence, site_named }
 import ./site { Cm, Drive, Site }
 
@@ -479,15 +480,106 @@ test "a gate that waits for room sits out the stage" with scenarios {
 // The second stage begins at 0:32, with West silent and Mid 5 cm above the plan. East's backup
 // drive takes all the power until 0:42, and arrives at 1:32. If West is back before Mid has its
 // power, only East still keeps Mid's order short.
-test "a gate of a stage isn't started short beside a moving neighbor once the plan has dropped"
-    with scenarios {
-  (back_at, expected) =
-    each((41, "1:32  Mid is ordered from 35 to 10"), (42, "0:42  Mid is ordered from 35 to 30"))
-
+fn west_back_at(second: Int) -> Drill {
   var site = short_order_site(["West", "Mid", "East"], [60, 60, 60], shortest_order_cm: 20)
   site.gates[2].backup = Drive { ..backup_drive, start_kw: 200, start_seconds: 10 }
-  given = orders("", drill_with(site, [silence("West", 1, back_at), jam("East", :main, 55)]))
-  expect given[3] == "0:32  East is ordered from 55 to 30" and given[4] == expected
+  drill_with(site, [silence("West", 1, second), jam("East", :main, 55)], arrives_at_second: 240)
+}
+
+test "a gate of a stage isn't started short beside a moving neighbor once the plan has dropped"
+    with scenarios {
+  drill = west_back_at(41)
+  stdout = """
+      0:00  Water at 300 cm is due at 4:00.
+      0:00  Openings, cm:   60  60  60
+      0:00  West is ordered from 60 to 35 cm on its main drive.
+      0:00  Mid is ordered from 60 to 35 cm on its main drive.
+      0:00  East is ordered from 60 to 35 cm on its main drive.
+      0:13  East sticks at 55 cm. Its backup drive will be tried.
+      0:27  Mid reports 35 cm.
+      0:32  West's sensor is silent. It may be anywhere from 35 to 60 cm.
+      0:32  New plan, to:   60  30   0
+      0:32  Stage 1 done:   60? 35  55
+      0:32  East is ordered from 55 to 30 cm on its backup drive.
+      0:41  West's sensor is back, and reports 35 cm.
+      0:41  West reports 35 cm.
+      0:41  New plan, to:    0   0   0
+      1:32  East reports 30 cm.
+      1:32  Mid is ordered from 35 to 10 cm on its main drive.
+      1:59  Mid reports 10 cm.
+      1:59  Stage 2 done:   35  10  30
+      1:59  East is ordered from 30 to 5 cm on its backup drive.
+      2:09  West is ordered from 35 to 10 cm on its main drive.
+      2:36  West reports 10 cm.
+      2:59  East reports 5 cm.
+      2:59  Stage 3 done:   10  10   5
+      2:59  East is ordered from 5 to 0 cm on its backup drive.
+      3:09  West is ordered from 10 to 0 cm on its main drive.
+      3:09  Mid is ordered from 10 to 0 cm on its main drive.
+      3:19  East reports 0 cm.
+      3:21  West reports 0 cm.
+      3:21  Mid reports 0 cm.
+      3:21  Stage 4 done:    0   0   0
+
+    Gate  Open to the water  Opening left  Widest gap to next  State
+    West               0 cm          0 cm         25 of 30 cm  closed at 3:21
+    Mid                0 cm          0 cm         20 of 30 cm  closed at 3:21
+    East               0 cm          0 cm                      closed at 3:19, on its backup drive
+
+    Peak load: 200 of 200 kW.
+    CLOSED IN TIME, with 0:39 to spare.
+
+    """
+  expect_result("-v drill.json", drill, CommandResult { exit_code: 0, stdout })
+}
+
+test "a sensor that's back in the very second that a gate gets its power is too late to hold it"
+    with scenarios {
+  drill = west_back_at(42)
+  stdout = """
+      0:00  Water at 300 cm is due at 4:00.
+      0:00  Openings, cm:   60  60  60
+      0:00  West is ordered from 60 to 35 cm on its main drive.
+      0:00  Mid is ordered from 60 to 35 cm on its main drive.
+      0:00  East is ordered from 60 to 35 cm on its main drive.
+      0:13  East sticks at 55 cm. Its backup drive will be tried.
+      0:27  Mid reports 35 cm.
+      0:32  West's sensor is silent. It may be anywhere from 35 to 60 cm.
+      0:32  New plan, to:   60  30   0
+      0:32  Stage 1 done:   60? 35  55
+      0:32  East is ordered from 55 to 30 cm on its backup drive.
+      0:42  Mid is ordered from 35 to 30 cm on its main drive.
+      0:42  West's sensor is back, and reports 35 cm.
+      0:42  West reports 35 cm.
+      0:42  New plan, to:    0   0   0
+      0:49  Mid reports 30 cm.
+      1:32  East reports 30 cm.
+      1:32  Stage 2 done:   35  30  30
+      1:32  East is ordered from 30 to 5 cm on its backup drive.
+      1:42  West is ordered from 35 to 10 cm on its main drive.
+      1:42  Mid is ordered from 30 to 5 cm on its main drive.
+      2:09  West reports 10 cm.
+      2:09  Mid reports 5 cm.
+      2:32  East reports 5 cm.
+      2:32  Stage 3 done:   10   5   5
+      2:32  East is ordered from 5 to 0 cm on its backup drive.
+      2:42  West is ordered from 10 to 0 cm on its main drive.
+      2:42  Mid is ordered from 5 to 0 cm on its main drive.
+      2:49  Mid reports 0 cm.
+      2:52  East reports 0 cm.
+      2:54  West reports 0 cm.
+      2:54  Stage 4 done:    0   0   0
+
+    Gate  Open to the water  Opening left  Widest gap to next  State
+    West               0 cm          0 cm          5 of 30 cm  closed at 2:54
+    Mid                0 cm          0 cm         22 of 30 cm  closed at 2:49
+    East               0 cm          0 cm                      closed at 2:52, on its backup drive
+
+    Peak load: 200 of 200 kW.
+    CLOSED IN TIME, with 1:06 to spare.
+
+    """
+  expect_result("-v drill.json", drill, CommandResult { exit_code: 0, stdout })
 }
 
 test "a gate that's waiting for room leaves the power to others" with scenarios {
