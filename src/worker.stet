@@ -8,6 +8,8 @@ import ./gates { Gates }
 import ./planner
 import ./site { Cm, Site, WaitSeconds }
 import ./timeline { Column, Timeline }
+import ./power
+import ./readiness
 
 shared port Control = Barrier {
   snapshot,
@@ -115,7 +117,7 @@ fn Watch.close_in_stages(edit self, patience_seconds: Int) {
     invariant if (old self).is_up_to_date() { @is_up_to_date() }
     invariant @has_announced_plan(old self)
 
-    movers = planner.next_stage(@known)
+    movers = power.next_stage(@known)
     if movers.is_empty() and not @is_worth_waiting(drill_clock.now()) { break }
     drill_clock.together(
       movers.size,
@@ -149,12 +151,12 @@ fn Watch.keep_rolling(edit self) {
   claim if (old self).is_up_to_date() { @is_at_end(old self) }
 
   while not @known.is_still()
-      or not planner.movable_gates(@known).is_empty()
+      or not readiness.movable_gates(@known).is_empty()
       or @is_worth_waiting(drill_clock.now()) {
     invariant if (old self).is_up_to_date() { @is_up_to_date() }
     invariant @has_announced_plan(old self)
 
-    for gate in planner.next_starts(@known, @plan) { drill_clock.call(gate) }
+    for gate in power.next_starts(@known, @plan) { drill_clock.call(gate) }
     if drill_clock.now() > 0 and drill_clock.now() % 60 == 0 { @show_openings() }
     @see_next_second()
   }
