@@ -22,8 +22,11 @@ pub type GateState {
 // Returns whether this gate can't be given orders, for now or for good.
 pub fn GateState.is_held(self) -> Bool { @phase is :unreported | :stuck }
 
-fn GateState.widest_on_arrival(self) -> Cm {
-  if @phase is :starting | :running { @span.low } else { @span.high }
+// When a gate's opening is judged: as things stand, or supposing that a moving gate has arrived.
+pub type Outlook = now | on_arrival
+
+fn GateState.widest(self, outlook: Outlook) -> Cm {
+  if outlook is :on_arrival and @phase is :starting | :running { @span.low } else { @span.high }
 }
 
 // The most that this gate's motor can be drawing.
@@ -111,6 +114,30 @@ pub fn Barrier.unreported_gates(self) -> List<Size> {
   found
 }
 
+// Returns how low this neighbor lets a gate go, which may be below the sill.
+pub fn Barrier.lowest_beside(self, gate: Size, neighbor: Size, outlook: Outlook) -> Int {
+  @gates[neighbor].widest(outlook) - @site.allowed_cm(min(gate, neighbor))
+}
+
+// Returns how low the sill and both neighbors let a gate go.
+fn Barrier.lowest_allowed(self, gate: Size, outlook: Outlook) -> Int {
+  var lowest = 0
+  if gate > 0 {
+    lowest = max(lowest, @lowest_beside(gate, gate - 1, outlook))
+  }
+
+  if gate + 1 < @gates.size {
+    lowest = max(lowest, @lowest_beside(gate, gate + 1, outlook))
+  }
+
+  lowest
+}
+
+// Returns the highest target of an order that isn't too short. One that closes its gate never is.
+pub fn Barrier.shortest_order_target(self, gate: Size) -> Cm {
+  max(0, @gates[gate].span.high - @site.shortest_order_cm)
+}
+
 // Returns where a gate may be sent now, or none if it has to stay where it is. Each neighbor is
 // taken to be at the top of its span, since it may have stopped there.
 pub fn Barrier.next_target(self, gate: Size) -> Cm? {
@@ -125,15 +152,7 @@ pub fn Barrier.next_target(self, gate: Size) -> Cm? {
 
   if @gates[gate].phase is not :resting { return none }
   opening = @gates[gate].span.high
-  var target = max(0, opening - @site.step_cm)
-  if gate > 0 {
-    target = max(target, @gates[gate - 1].span.high - @site.allowed_cm(gate - 1))
-  }
-
-  if gate + 1 < @gates.size {
-    target = max(target, @gates[gate + 1].span.high - @site.allowed_cm(gate))
-  }
-
+  target = max(opening - @site.step_cm, @lowest_allowed(gate, :now))
   if target < opening { target } else { none }
 }
 
@@ -196,11 +215,7 @@ pub fn Barrier.start(edit self, gate: Size) -> Start {
 
 // Returns whether an order to this target is too short only because a neighbor is still moving.
 fn Barrier.is_room_coming(self, gate: Size, target: Cm) -> Bool {
-  wanted = max(0, @gates[gate].span.high - @site.shortest_order_cm)
-  target > wanted
-    and (gate == 0 or @gates[gate - 1].widest_on_arrival() - wanted <= @site.allowed_cm(gate - 1))
-    and (gate + 1 == @gates.size
-      or @gates[gate + 1].widest_on_arrival() - wanted <= @site.allowed_cm(gate))
+  @lowest_allowed(gate, :on_arrival) <= @shortest_order_target(gate) < target
 }
 
 // This neighbor would keep a gate from that target even at the end of any movement that it's

@@ -42,8 +42,8 @@ pub fn ready_gates(barrier: Barrier) -> List<Size> {
   claim every gate in result {
     barrier.next_target(gate) is some(target)
       and (target <= far_enough(barrier, gate)
-        or stays_in_the_way(barrier, result, gate, gate - 1)
-        or stays_in_the_way(barrier, result, gate, gate + 1))
+        or keeps_order_short(barrier, result, gate, gate - 1)
+        or keeps_order_short(barrier, result, gate, gate + 1))
   }
 
   movable = movable_gates(barrier)
@@ -58,18 +58,20 @@ spec fn far_enough(barrier: Barrier, gate: Size) -> Int {
   max(0, barrier.gates[gate].span.high - barrier.site.shortest_order_cm)
 }
 
-spec fn is_in_the_way(barrier: Barrier, gate: Size, neighbor: Size) -> Bool {
+// What the claims mean by "in the way". It checks `is_in_the_way`, so it mustn't share its sums.
+spec fn keeps_from_order_and_plan(barrier: Barrier, gate: Size, neighbor: Size) -> Bool {
   limit = barrier.gates[neighbor].span.high - barrier.site.allowed_cm(min(gate, neighbor))
   limit > far_enough(barrier, gate) and limit > planner.lowest_openings(barrier)[gate]
 }
 
 spec fn is_making_room(barrier: Barrier, ready: [Size], gate: Size, neighbor: Int) -> Bool {
   barrier.gates.get(neighbor) is some(other)
-    and is_in_the_way(barrier, gate, neighbor)
+    and keeps_from_order_and_plan(barrier, gate, neighbor)
     and (other.phase is :starting | :running or ready.has(neighbor))
 }
 
-spec fn stays_in_the_way(barrier: Barrier, ready: [Size], gate: Size, neighbor: Int) -> Bool {
+// Waiting for this neighbor wouldn't give a gate a long enough order, whatever the plan is.
+spec fn keeps_order_short(barrier: Barrier, ready: [Size], gate: Size, neighbor: Int) -> Bool {
   barrier.still_rules_out(gate, neighbor, far_enough(barrier, gate)) and not ready.has(neighbor)
 }
 
@@ -80,16 +82,16 @@ fn moving_or_ready(barrier: Barrier, plan: [Cm]) -> List<Bool> {
   claim result.size == barrier.gates.size
   claim every gate, goes in result {
     goes
-      == (could_go(barrier, gate)
+      == (is_moving_or_movable(barrier, gate)
         and not waits_for(barrier, plan, result, gate, gate - 1)
         and not waits_for(barrier, plan, result, gate, gate + 1))
   }
 
-  var is_going = List.filled_by(barrier.gates.size, gate => could_go(barrier, gate))
+  var is_going = List.filled_by(barrier.gates.size, gate => is_moving_or_movable(barrier, gate))
   for gate in 1..is_going.size {
     invariant every at, goes in is_going {
       goes
-        == (could_go(barrier, at)
+        == (is_moving_or_movable(barrier, at)
           and not (at < gate and waits_for(barrier, plan, is_going, at, at - 1)))
     }
 
@@ -99,7 +101,7 @@ fn moving_or_ready(barrier: Barrier, plan: [Cm]) -> List<Bool> {
   for gate in reverse 0..is_going.size - 1 {
     invariant every at, goes in is_going {
       goes
-        == (could_go(barrier, at)
+        == (is_moving_or_movable(barrier, at)
           and not waits_for(barrier, plan, is_going, at, at - 1)
           and not (at >= gate and waits_for(barrier, plan, is_going, at, at + 1)))
     }
@@ -110,7 +112,7 @@ fn moving_or_ready(barrier: Barrier, plan: [Cm]) -> List<Bool> {
   is_going
 }
 
-fn could_go(barrier: Barrier, gate: Size) -> Bool {
+fn is_moving_or_movable(barrier: Barrier, gate: Size) -> Bool {
   barrier.gates[gate].phase is :starting | :running or barrier.next_target(gate) is not none
 }
 
@@ -126,8 +128,8 @@ spec fn waits_for(
 
 // Returns whether a gate has to wait while this neighbor is moving or ready.
 fn yields_to(barrier: Barrier, plan: [Cm], gate: Size, neighbor: Size) -> Bool {
-  is_cramped_by(barrier, plan, gate, neighbor)
-    and not (is_cramped_by(barrier, plan, neighbor, gate) and goes_first(barrier, gate, neighbor))
+  is_in_the_way(barrier, plan, gate, neighbor)
+    and not (is_in_the_way(barrier, plan, neighbor, gate) and goes_first(barrier, gate, neighbor))
 }
 
 // The more open gate has the longer order. In a level row, every other gate goes at once.
@@ -138,10 +140,10 @@ fn goes_first(barrier: Barrier, gate: Size, neighbor: Size) -> Bool {
 
 // Returns whether this neighbor keeps a resting gate both from the shortest order and from the
 // plan.
-fn is_cramped_by(barrier: Barrier, plan: [Cm], gate: Size, neighbor: Size) -> Bool {
+fn is_in_the_way(barrier: Barrier, plan: [Cm], gate: Size, neighbor: Size) -> Bool {
   if barrier.gates[gate].phase is not :resting { return false }
-  wanted = max(plan[gate], barrier.gates[gate].span.high - barrier.site.shortest_order_cm)
-  barrier.gates[neighbor].span.high - wanted > barrier.site.allowed_cm(min(gate, neighbor))
+  lowest = barrier.lowest_beside(gate, neighbor, :now)
+  lowest > barrier.shortest_order_target(gate) and lowest > plan[gate]
 }
 
 // Returns the gates that could safely go down now, however little, in row order.
