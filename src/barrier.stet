@@ -214,6 +214,12 @@ pub fn Barrier.start(edit self, gate: Size) -> Start {
 }
 
 // Returns whether an order to this target is too short only because a neighbor is still moving.
+//
+// `readiness.ready_gates` chooses who waits, and never picks such a gate. But a stage's choice can
+// go stale. A gate may be picked for a short order that reaches the plan, and while it waits for
+// power, a sensor may come back and lower that plan. So `start` asks this of every order. It's
+// narrower than the choice, which also counts neighbors that are only ready: one of those may not
+// be in this stage, and then waiting for it would never end.
 fn Barrier.is_room_coming(self, gate: Size, target: Cm) -> Bool {
   @lowest_allowed(gate, :on_arrival) <= @shortest_order_target(gate) < target
 }

@@ -47,6 +47,9 @@ pub fn ready_gates(barrier: Barrier) -> List<Size> {
   }
 
   movable = movable_gates(barrier)
+
+  // This is only for speed. No order is shorter than 1 cm, so at that setting no gate waits, and
+  // searching for one that does would slow a large drill by 20 to 40%.
   if movable.is_empty() or barrier.site.shortest_order_cm == 1 { return movable }
 
   is_going = moving_or_ready(barrier, planner.lowest_openings(barrier))

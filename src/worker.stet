@@ -350,15 +350,15 @@ fn move_gate(gate: Size, patience_seconds: Int) {
   }
 }
 
-// The gates that are waiting ask in their stage's order, once the moving ones have given back all
-// the power that they will in that second. A rolling closure only calls a gate that has the power.
+// A gate stays in its stage until it has the power, and any room that a moving neighbor is about to
+// make (see `Barrier.is_room_coming`). The waiting gates ask in their stage's order, once the
+// moving ones have given back all the power that they will in that second. A rolling closure only
+// calls a gate that can start at once.
 fn wait_for_order(gate: Size) -> Order {
   loop {
     match take Control.start(gate) {
       :ordered(order) => return order
-      :no_power => drill_clock.tick_late()
-      // The plan has dropped since this gate's stage began, as a sensor is back.
-      :room_is_coming => drill_clock.tick_late()
+      :no_power | :room_is_coming => drill_clock.tick_late()
       :nowhere_to_go => panic("neighbors only go down, so a gate that could move still can")
     }
   }
