@@ -93,6 +93,8 @@ pub fn Barrier.snapshot(self) -> Barrier { self }
 
 pub fn Barrier.state(self, gate: Size) -> GateState { @gates[gate] }
 
+pub fn Barrier.patience_seconds(self) -> Int { @site.patience_seconds }
+
 pub fn Barrier.spans(self) -> List<Span> { @gates.map(gate => gate.span) }
 
 // Returns the power that isn't set aside for any motor.

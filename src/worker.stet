@@ -1,26 +1,17 @@
 // Closes the gates, in stages or rolling. Each gate that moves has a task of its own, which waits
 // for power, gives one short order and follows the gate's reports. One more task keeps watch. In a
 // rolling closure, a gate's task stands by between orders, until the watch calls it.
-import ./barrier { Barrier, GateState, Order, Span }
+import ./barrier { Barrier, Span }
+import ./control { Control }
 import ./drill { Water }
 import ./drill_clock
+import ./gate_task { listen_to_silent_sensors, move_gate }
 import ./gates { Gates }
 import ./planner
-import ./site { Cm, Site, WaitSeconds }
-import ./timeline { Column, Timeline }
 import ./power
 import ./readiness
-
-shared port Control = Barrier {
-  snapshot,
-  spans,
-  state,
-  unreported_gates,
-  start,
-  motor_running,
-  motor_stopped,
-  report,
-}
+import ./site { Cm, Site, WaitSeconds }
+import ./timeline { Column, Timeline }
 
 pub type Closure = staged | rolling
 
@@ -92,8 +83,8 @@ pub fn close_gates(site: Site, water: Water, closure: Closure) -> Outcome {
     watch.show_openings()
 
     match closure {
-      :staged => watch.close_in_stages(site.patience_seconds)
-      :rolling => watch.close_rolling(site.patience_seconds)
+      :staged => watch.close_in_stages()
+      :rolling => watch.close_rolling()
     }
 
     if not Control.unreported_gates().is_empty() { Timeline.record(:wait_over) }
@@ -106,7 +97,7 @@ pub fn close_gates(site: Site, water: Water, closure: Closure) -> Outcome {
   }
 }
 
-fn Watch.close_in_stages(edit self, patience_seconds: Int) {
+fn Watch.close_in_stages(edit self) {
   proved require @known.is_still()
   claim planner.is_settled(@known)
   claim if (old self).is_up_to_date() { @is_at_end(old self) }
@@ -119,11 +110,7 @@ fn Watch.close_in_stages(edit self, patience_seconds: Int) {
 
     movers = power.next_stage(@known)
     if movers.is_empty() and not @is_worth_waiting(drill_clock.now()) { break }
-    drill_clock.together(
-      movers.size,
-      task => move_gate(movers[task], patience_seconds),
-      () => @keep(),
-    )
+    drill_clock.together(movers.size, task => move_gate(movers[task]), () => @keep())
 
     if not movers.is_empty() {
       stage += 1
@@ -134,13 +121,13 @@ fn Watch.close_in_stages(edit self, patience_seconds: Int) {
   }
 }
 
-fn Watch.close_rolling(edit self, patience_seconds: Int) {
+fn Watch.close_rolling(edit self) {
   claim planner.is_settled(@known)
   claim if (old self).is_up_to_date() { @is_at_end(old self) }
 
   drill_clock.together(
     @known.gates.size,
-    gate => while drill_clock.stand_by() { move_gate(gate, patience_seconds) },
+    gate => while drill_clock.stand_by() { move_gate(gate) },
     () => @keep_rolling(),
   )
 }
@@ -275,117 +262,5 @@ fn Watch.note_silent_sensors(edit self, now: Size) {
     } else {
       none
     }
-  }
-}
-
-fn listen_to_silent_sensors() {
-  claim before Control.report(gate, opening) {
-    last Gates.position(gate) returned some(heard) and heard == opening
-  }
-
-  for gate in Control.unreported_gates() {
-    opening = Gates.position(gate) else continue
-    Timeline.record(:heard_again(gate, opening))
-    accept_report(gate, opening)
-  }
-}
-
-fn move_gate(gate: Size, patience_seconds: Int) {
-  // The order comes from the barrier that all the tasks share, and not from a copy of it.
-  claim before Gates.start(sent) {
-    any Control.start(asked) returned :ordered(granted) { asked == gate and sent == granted }
-  }
-
-  // Starting power is held from when the motor starts until its drive's whole start time has
-  // passed.
-  claim before Control.motor_running(running) {
-    running == gate
-      and Gates.start returned _
-      and last Control.state(gate) returned known
-      and after Gates.start(_) returned _ {
-        drill_clock.sleep(known.drive.start_seconds) returned _
-      }
-  }
-
-  // Power is only given back once the motor is off, and for the gate whose motor that was.
-  claim before Control.motor_stopped(stopped) { stopped == gate and Gates.stop(gate) called }
-  claim before Gates.stop(stopped) { stopped == gate and Gates.start returned _ }
-  claim if succeeds { Gates.start.calls.size == 1 and Gates.stop(gate) called }
-
-  // A span is only narrowed to what this gate's sensor said last, once its motor was off.
-  claim before Control.report(_, _) {
-    Gates.stop returned _ and after Gates.stop(_) returned _ { Gates.position(gate) returned _ }
-  }
-
-  claim before Control.report(reported, opening) {
-    reported == gate and last Gates.position(gate) returned some(heard) and heard == opening
-  }
-
-  order = wait_for_order(gate)
-  state = Control.state(gate)
-  started_at = drill_clock.now()
-  Timeline.record(:ordered(gate, order.role, order.from, order.to))
-  Gates.start(order)
-  drill_clock.sleep(state.drive.start_seconds)
-  Control.motor_running(gate)
-
-  while is_under_way(
-    state,
-    Gates.position(gate),
-    drill_clock.now() - started_at,
-    patience_seconds,
-  ) {
-    drill_clock.tick()
-  }
-
-  Gates.stop(gate)
-  Control.motor_stopped(gate)
-  match Gates.position(gate) {
-    some(opening) => {
-      delay = report_delay(state, opening, drill_clock.now() - started_at)
-      if delay is some(seconds) { Timeline.record(:report_delayed(gate, seconds)) }
-      accept_report(gate, opening)
-    }
-    none => Timeline.record(:went_silent(gate, state.span))
-  }
-}
-
-// A gate stays in its stage until it has the power, and any room that a moving neighbor is about to
-// make (see `Barrier.is_room_coming`). The waiting gates ask in their stage's order, once the
-// moving ones have given back all the power that they will in that second. A rolling closure only
-// calls a gate that can start at once.
-fn wait_for_order(gate: Size) -> Order {
-  loop {
-    match take Control.start(gate) {
-      :ordered(order) => return order
-      :no_power | :room_is_coming => drill_clock.tick_late()
-      :nowhere_to_go => panic("neighbors only go down, so a gate that could move still can")
-    }
-  }
-}
-
-// Returns whether a motor that started `seconds` ago should be left on. It's stopped once its gate
-// has arrived, or is too late in moving one more centimeter. With a silent sensor, the whole
-// movement is given its time.
-fn is_under_way(state: GateState, reported: Cm?, seconds: Int, patience_seconds: Int) -> Bool {
-  if reported == state.span.low { return false }
-  awaited = if reported is some(opening) { opening - 1 } else { state.span.low }
-  seconds < state.drive.seconds_to_travel(state.span.high - awaited) + patience_seconds
-}
-
-// Returns how late a gate is in reporting its arrival, `seconds` after its motor started, or none
-// if it's on time or has stuck. A drive either keeps its speed or jams, so only a sensor can be
-// late.
-fn report_delay(state: GateState, reported: Cm, seconds: Int) -> Size? {
-  if reported != state.span.low { return none }
-  delay = seconds - state.drive.seconds_to_travel(state.span.high - reported)
-  if delay > 0 { delay } else { none }
-}
-
-fn accept_report(gate: Size, opening: Cm) {
-  match Control.report(gate, opening) {
-    :arrived => Timeline.record(:arrived(gate, opening))
-    :try_backup => Timeline.record(:trying_backup(gate, opening))
-    :given_up => Timeline.record(:given_up(gate, Control.state(gate).role, opening))
   }
 }
