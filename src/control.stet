@@ -3,7 +3,6 @@ import ./barrier { Barrier }
 
 pub shared port Control = Barrier {
   snapshot,
-  spans,
   state,
   patience_seconds,
   unreported_gates,

@@ -2,7 +2,7 @@ import ./drill { Drill, Fault }
 import ./drill_clock { DrillClock, Turns }
 import ./samples { drill_with, jam, silence, site_with }
 import ./simulator { Instruments, Measurements, Simulator }
-import ./site { Drive }
+import ./site { Cm, Drive }
 import ./timeline { Event }
 
 shared type Recorder { events: List<(Int, Event)> = [] }
