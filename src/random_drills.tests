@@ -76,8 +76,7 @@ type Onlooker {
   site: Site,
   gates: List<Observed>,
   plan: List<Cm>,
-  queue: List<Size> = [],         // the gates of this stage that are still waiting for power
-  has_heard_again: Bool = false,  // whether a sensor has come back since this stage began
+  queue: List<Size> = [],  // the gates of this stage that are still waiting for power
   last_order_at: Int? = none,
   shown: List<Column> = [],  // the last "Openings" line
 }
@@ -122,7 +121,6 @@ fn Onlooker.see(edit self, entry: Entry) {
     :heard_again(gate, opening) => {
       expect opening == entry.real_cm[gate] and not @sketch.gates[gate].is_silent_at(entry.second)
       @gates[gate].is_silent = false
-      @has_heard_again = true
     }
     :openings(columns) => {
       expect columns == @columns() and columns != @shown
@@ -146,10 +144,7 @@ fn is_whole_minute(second: Int) -> Bool { second >= 60 and second % 60 == 0 }
 fn Onlooker.see_power(edit self, entry: Entry) {
   match entry.event {
     :ordered(gate, _, _, _) => {
-      if @closure is :staged and @queue.is_empty() {
-        @queue = @longest_movements_first()
-        @has_heard_again = false
-      }
+      if @closure is :staged and @queue.is_empty() { @queue = @longest_first() }
 
       expect gate == @next_to_start(entry.second)
       @queue.retain(other => other != gate)
@@ -225,36 +220,29 @@ fn Onlooker.is_hasty(self, at: Size, to: Int) -> Bool {
   later.is_safe(at, enough)
 }
 
-// The orders of this second aren't hasty in view of those that followed them, either. But a stage
-// can't foresee that a sensor will come back, even later in the same second.
+// The orders of this second aren't hasty in view of those that followed them, either.
 fn Onlooker.check_short_orders(self, second: Int) {
-  if @closure is :staged and @has_heard_again { return }
   for at, gate in @gates {
     if gate.motor_on_since == second { expect not @is_hasty(at, gate.span.low) }
   }
 }
 
-fn Onlooker.longest_movements_first(self) -> List<Size> {
-  var movements = List<(Int, Size)>()
-  for at in @ready() {
-    cm = @order_cm(at)
-    drive = @drive(at)
-    movements.push((drive.start_seconds + (cm * 60).ceil_div(drive.cm_per_minute), at))
-  }
-
-  movements.sorted_by(((seconds, _)) => -seconds).map(((_, at)) => at)
+// The tests' own sum for how long a drive takes to start and then travel.
+fn travel_seconds(drive: Drive, cm: Int) -> Int {
+  drive.start_seconds + (cm * 60).ceil_div(drive.cm_per_minute)
 }
 
-// The ready gates of a rolling closure, by the time that they still need.
-fn Onlooker.longest_needed_first(self) -> List<Size> {
-  var ready = List<(Int, Size)>()
-  for at in @ready() {
-    drive = @drive(at)
-    travel = ((@gates[at].span.high - @plan[at]) * 60).ceil_div(drive.cm_per_minute)
-    ready.push((-(drive.start_seconds + travel), at))
-  }
+// Returns the ready gates, longest first, and in row order on a tie. A stage counts each one's
+// order, and a rolling closure counts all the way to the plan.
+fn Onlooker.longest_first(self) -> List<Size> {
+  @ready().sorted_by(at => {
+    cm = match @closure {
+      :staged => @order_cm(at)
+      :rolling => @gates[at].span.high - @plan[at]
+    }
 
-  ready.sorted().map(((_, at)) => at)
+    (-travel_seconds(@drive(at), cm), at)
+  })
 }
 
 // Returns whether a gate could go down to this opening, even if both its neighbors stopped dead.
@@ -272,7 +260,7 @@ fn Onlooker.next_to_start(self, second: Int) -> Size? {
   }
 
   line = match @closure {
-    :rolling => @longest_needed_first()
+    :rolling => @longest_first()
     :staged => @queue.filter(at => not @is_hasty(at, @gates[at].span.high - @order_cm(at)))
   }
 
@@ -298,7 +286,6 @@ fn Onlooker.wait(self, from: Int, until: Int) {
   if from < until {
     expect @plan == @best_plan()
     expect not @is_still() or @movable().is_empty()
-    @check_short_orders(from)
   }
 
   expect every second in from..until { @next_to_start(second) is none }
@@ -315,17 +302,13 @@ fn Onlooker.wait(self, from: Int, until: Int) {
 
 // Returns whether a drill has to end in this second, once all its events have been seen.
 fn Onlooker.is_over(self, second: Int) -> Bool {
-  @has_nothing_to_await(second) and @movable().is_empty()
-}
-
-fn Onlooker.is_still(self) -> Bool { @gates.all(gate => gate.motor_on_since is none) }
-
-fn Onlooker.has_nothing_to_await(self, second: Int) -> Bool {
   silent = @gates.filter(gate => gate.is_silent)
   has_waited = second >= @sketch.water_second
     and silent.all(gate => second - gate.missed_at >= @sketch.sensor_wait_seconds)
-  @is_still() and (silent.is_empty() or has_waited)
+  @is_still() and (silent.is_empty() or has_waited) and @movable().is_empty()
 }
+
+fn Onlooker.is_still(self) -> Bool { @gates.all(gate => gate.motor_on_since is none) }
 
 fn Onlooker.spans(self) -> List<Span> { @gates.map(gate => gate.span) }
 
@@ -361,7 +344,13 @@ fn Onlooker.best_ending(self) -> List<Cm> {
 
 fn check_timeline_and_ending(sketch: DrillSketch, closure: Closure, trial: Trial) {
   var onlooker = Onlooker(sketch, closure), second = 0
-  for entry in trial.entries {
+  for at, entry in trial.entries {
+    // A stage can't foresee that a sensor will come back, even later in the same second.
+    if second < entry.second
+        and (closure is :rolling or not is_sensor_back_in_stage(trial.entries[..at])) {
+      onlooker.check_short_orders(second)
+    }
+
     onlooker.wait(second, entry.second)
     expect not any earlier in second..entry.second { onlooker.is_over(earlier) }
     onlooker.see(entry)
@@ -387,6 +376,15 @@ fn check_timeline_and_ending(sketch: DrillSketch, closure: Closure, trial: Trial
   }
 }
 
+// Returns whether a stage is under way at the end of these entries, and a sensor has come back in
+// it.
+fn is_sensor_back_in_stage(entries: [Entry]) -> Bool {
+  last_ended = entries.find_last_where(entry => entry.event is :stage_ended(_, _)) else 0
+  since = entries[last_ended..]
+  began = since.find_where(entry => entry.event is :ordered(_, _, _, _)) else return false
+  since[began..].any(entry => entry.event is :heard_again(_, _))
+}
+
 fn check_last_line(trial: Trial, ends_silent: Bool) {
   expect trial.entries.count(entry => entry.event is :wait_over) == if ends_silent { 1 } else { 0 }
   if ends_silent {
@@ -405,8 +403,7 @@ fn check_delays_are_shown(sketch: DrillSketch, trial: Trial) {
     match entry.event {
       :ordered(gate, role, from, to) => {
         drive = row[gate].drive(role) else panic("only a drive that's there gets an order")
-        travel = ((from - to) * 60).ceil_div(drive.cm_per_minute)
-        due_at[gate] = entry.second + drive.start_seconds + travel
+        due_at[gate] = entry.second + travel_seconds(drive, from - to)
       }
       :went_silent(gate, _) => _ = due_at.swap_remove(gate)
       :arrived(gate, _) => if due_at.get(gate) is some(due) and due != entry.second {
