@@ -2,7 +2,7 @@
 import ./barrier { Phase, Span }
 import ./site { Cm, Drive, Role, Site }
 import ./sketches { DrillSketch, Entry, Trial }
-import ./timeline { Column }
+import ./timeline { Column, Event }
 import ./worker { Closure }
 
 fn covers(spans: [Span], openings: [Cm]) -> Bool {
@@ -59,7 +59,7 @@ fn lowered(sketch: DrillSketch, can_reach: fn(Size, Int) -> Bool) -> List<Cm> {
   openings
 }
 
-// What an onlooker can tell about a gate from the timeline and the real openings.
+// What the timeline has said of a gate.
 data Observed {
   span: Span,
   role: Role = :main,
@@ -69,101 +69,64 @@ data Observed {
   is_given_up: Bool = false,
 }
 
-// Follows a drill's timeline, and checks each event against the rules and the real faults.
-type Onlooker {
+// Follows a drill's timeline, and says what should happen next.
+data Model {
   sketch: DrillSketch,
   closure: Closure,
   site: Site,
   gates: List<Observed>,
   plan: List<Cm>,
-  queue: List<Size> = [],  // the gates of this stage that are still waiting for power
+  // the rest of this stage's gates, or none if no stage is under way
+  unstarted: List<Size>? = none,
   last_order_at: Int? = none,
   shown: List<Column> = [],  // the last "Openings" line
 }
 
-fn Onlooker.new(sketch: DrillSketch, closure: Closure) -> Onlooker {
+fn Model.new(sketch: DrillSketch, closure: Closure) -> Model {
   site = sketch.drill().barrier
   row = site.gates
   gates = row.map(gate => Observed { span: Span { low: gate.opening_cm, high: gate.opening_cm } })
-  Onlooker { sketch, closure, site, gates, plan: List.filled(row.size, 0) }
+  Model { sketch, closure, site, gates, plan: List.filled(row.size, 0) }
 }
 
-fn Onlooker.see(edit self, entry: Entry) {
-  @see_power(entry)
-  match entry.event {
-    :ordered(gate, role, from, to) => {
-      expect not @gates[gate].is_silent and not @gates[gate].is_given_up
-      expect role == @gates[gate].role and from == entry.real_cm[gate]
-      expect 0 < from - to <= @sketch.step_cm and @is_safe(gate, to)
-      expect to >= @plan[gate] and not @is_hasty(gate, to)
+// Takes an event on trust.
+fn Model.apply(edit self, second: Int, event: Event) {
+  match event {
+    :ordered(gate, _, from, to) => {
+      if @closure is :staged { @unstarted = @queue().filter(other => other != gate) }
       @gates[gate].span = Span { low: to, high: from }
+      @gates[gate].motor_on_since = second
+      @last_order_at = second
     }
-    :arrived(gate, opening) => {
-      expect opening == entry.real_cm[gate] and opening == @gates[gate].span.low
-      @gates[gate].span.high = opening
-    }
+    :arrived(gate, opening) => @gates[gate].stop_at(opening)
     :trying_backup(gate, opening) => {
-      expect opening == entry.real_cm[gate] and @gates[gate].role is :main
-      @see_jam(gate, opening)
+      @gates[gate].stop_at(opening)
       @gates[gate].role = :backup
     }
-    :given_up(gate, role, opening) => {
-      expect opening == entry.real_cm[gate] and role == @gates[gate].role
-      expect role is :backup or @sketch.gates[gate].backup is none
-      @see_jam(gate, opening)
+    :given_up(gate, _, opening) => {
+      @gates[gate].stop_at(opening)
       @gates[gate].is_given_up = true
     }
-    :went_silent(gate, span) => {
-      expect span == @gates[gate].span and @sketch.gates[gate].is_silent_at(entry.second)
+    :went_silent(gate, _) => {
+      @gates[gate].motor_on_since = none
       @gates[gate].is_silent = true
-      @gates[gate].missed_at = entry.second
+      @gates[gate].missed_at = second
     }
-    :heard_again(gate, opening) => {
-      expect opening == entry.real_cm[gate] and not @sketch.gates[gate].is_silent_at(entry.second)
-      @gates[gate].is_silent = false
-    }
-    :openings(columns) => {
-      expect columns == @columns() and columns != @shown
-      expect @shown.is_empty() or is_whole_minute(entry.second) or @is_over(entry.second)
-      @shown = columns
-    }
-    :stage_ended(_, columns) => expect @closure is :staged and columns == @columns()
-    :replanned(plan) => {
-      expect plan == @best_plan() and plan != @plan
-      @plan = plan
-    }
+    :heard_again(gate, _) => @gates[gate].is_silent = false
+    :openings(columns) => @shown = columns
+    :stage_ended(_, _) => @unstarted = none
+    :replanned(plan) => @plan = plan
     :forecast(_) | :report_delayed(_, _) | :water_arrived | :wait_over => {}
   }
-
-  expect covers(@spans(), entry.real_cm)
 }
 
-fn is_whole_minute(second: Int) -> Bool { second >= 60 and second % 60 == 0 }
-
-// In each second, motors stop first. Then power goes to the first in line that it's enough for.
-fn Onlooker.see_power(edit self, entry: Entry) {
-  match entry.event {
-    :ordered(gate, _, _, _) => {
-      if @closure is :staged and @queue.is_empty() { @queue = @longest_first() }
-
-      expect gate == @next_to_start(entry.second)
-      @queue.retain(other => other != gate)
-      @gates[gate].motor_on_since = entry.second
-      @last_order_at = entry.second
-    }
-    :arrived(gate, _)
-      | :trying_backup(gate, _)
-      | :given_up(gate, _, _)
-      | :went_silent(gate, _) => if @gates[gate].motor_on_since.take() is not none {
-        expect @last_order_at != entry.second
-      }
-    :stage_ended(_, _) => expect @queue.is_empty()
-    else => {}
-  }
+fn Observed.stop_at(edit self, opening: Cm) {
+  @span = Span { low: opening, high: opening }
+  @motor_on_since = none
 }
 
 // Returns the length of the order that a gate could be given now, or 0 if there's none.
-fn Onlooker.order_cm(self, at: Size) -> Int {
+fn Model.order_cm(self, at: Size) -> Int {
   gate = @gates[at]
   if gate.motor_on_since is not none or gate.is_silent or gate.is_given_up { return 0 }
   var cm = min(gate.span.high, @sketch.step_cm)
@@ -171,7 +134,7 @@ fn Onlooker.order_cm(self, at: Size) -> Int {
   cm
 }
 
-fn Onlooker.movable(self) -> List<Size> {
+fn Model.movable(self) -> List<Size> {
   var found = List<Size>()
   for at in 0..@gates.size {
     if @order_cm(at) > 0 { found.push(at) }
@@ -181,7 +144,7 @@ fn Onlooker.movable(self) -> List<Size> {
 }
 
 // Returns the neighbors that each keep a gate both from the shortest order and from the plan.
-fn Onlooker.in_the_way(self, at: Size) -> List<Size> {
+fn Model.in_the_way(self, at: Size) -> List<Size> {
   var found = List<Size>()
   for neighbor in max(0, at - 1)..min(at + 2, @gates.size) {
     room_cm =
@@ -193,22 +156,22 @@ fn Onlooker.in_the_way(self, at: Size) -> List<Size> {
   found
 }
 
-fn Onlooker.wins_standoff(self, at: Size, neighbor: Size) -> Bool {
+fn Model.wins_standoff(self, at: Size, neighbor: Size) -> Bool {
   @in_the_way(neighbor).has(at)
     and (@gates[at].span.high, neighbor % 2) > (@gates[neighbor].span.high, at % 2)
 }
 
-fn Onlooker.is_ready(self, at: Size) -> Bool {
+fn Model.is_ready(self, at: Size) -> Bool {
   @order_cm(at) > 0 and not @in_the_way(at).any(neighbor => {
     @gates[neighbor].motor_on_since is not none
       or (not @wins_standoff(at, neighbor) and @is_ready(neighbor))
   })
 }
 
-fn Onlooker.ready(self) -> List<Size> { @movable().filter(at => @is_ready(at)) }
+fn Model.ready(self) -> List<Size> { @movable().filter(at => @is_ready(at)) }
 
 // Returns whether an order is too short, and wouldn't be after the moving neighbors had arrived.
-fn Onlooker.is_hasty(self, at: Size, to: Int) -> Bool {
+fn Model.is_hasty(self, at: Size, to: Int) -> Bool {
   enough = max(0, @gates[at].span.high - @site.shortest_order_cm)
   if to <= enough { return false }
 
@@ -220,13 +183,6 @@ fn Onlooker.is_hasty(self, at: Size, to: Int) -> Bool {
   later.is_safe(at, enough)
 }
 
-// The orders of this second aren't hasty in view of those that followed them, either.
-fn Onlooker.check_short_orders(self, second: Int) {
-  for at, gate in @gates {
-    if gate.motor_on_since == second { expect not @is_hasty(at, gate.span.low) }
-  }
-}
-
 // The tests' own sum for how long a drive takes to start and then travel.
 fn travel_seconds(drive: Drive, cm: Int) -> Int {
   drive.start_seconds + (cm * 60).ceil_div(drive.cm_per_minute)
@@ -234,7 +190,7 @@ fn travel_seconds(drive: Drive, cm: Int) -> Int {
 
 // Returns the ready gates, longest first, and in row order on a tie. A stage counts each one's
 // order, and a rolling closure counts all the way to the plan.
-fn Onlooker.longest_first(self) -> List<Size> {
+fn Model.longest_first(self) -> List<Size> {
   @ready().sorted_by(at => {
     cm = match @closure {
       :staged => @order_cm(at)
@@ -245,13 +201,17 @@ fn Onlooker.longest_first(self) -> List<Size> {
   })
 }
 
+// Returns the gates that are in line for power. A stage's line is fixed as it begins.
+fn Model.queue(self) -> List<Size> { @unstarted else @longest_first() }
+
 // Returns whether a gate could go down to this opening, even if both its neighbors stopped dead.
-fn Onlooker.is_safe(self, gate: Size, to: Int) -> Bool {
+fn Model.is_safe(self, gate: Size, to: Int) -> Bool {
   (gate == 0 or @gates[gate - 1].span.high - to <= @sketch.allowed_cm(gate - 1))
     and (gate + 1 == @gates.size or @gates[gate + 1].span.high - to <= @sketch.allowed_cm(gate))
 }
 
-fn Onlooker.next_to_start(self, second: Int) -> Size? {
+// Power goes to the first in line that it's enough for.
+fn Model.next_to_start(self, second: Int) -> Size? {
   var free_kw: Int = @site.available_kw
   for at, gate in @gates {
     since = gate.motor_on_since else continue
@@ -260,59 +220,30 @@ fn Onlooker.next_to_start(self, second: Int) -> Size? {
   }
 
   line = match @closure {
-    :rolling => @longest_first()
-    :staged => @queue.filter(at => not @is_hasty(at, @gates[at].span.high - @order_cm(at)))
+    :rolling => @queue()
+    :staged => @queue().filter(at => not @is_hasty(at, @gates[at].span.high - @order_cm(at)))
   }
 
   line.first_where(gate => @drive(gate).start_kw <= free_kw)
 }
 
-fn Onlooker.drive(self, gate: Size) -> Drive {
+fn Model.drive(self, gate: Size) -> Drive {
   @site.gates[gate].drive(@gates[gate].role) else panic("only a backup that's there is tried")
 }
 
-// Only a drive that has really jammed is blamed.
-fn Onlooker.see_jam(edit self, gate: Size, opening: Cm) {
-  built = @sketch.gates[gate]
-  drive = if @gates[gate].role is :main { some(built.main) } else { built.backup }
-  expect opening > @gates[gate].span.low and drive?.reaches(opening - 1) == false
-  @gates[gate].span = Span { low: opening, high: opening }
-}
-
-// During these seconds, in which there was no event, the plan was up to date, the row wasn't idle
-// with a gate that could move, no gate waited for power that was there, no sensor came back
-// unheard, and no openings that were due were left out.
-fn Onlooker.wait(self, from: Int, until: Int) {
-  if from < until {
-    expect @plan == @best_plan()
-    expect not @is_still() or @movable().is_empty()
-  }
-
-  expect every second in from..until { @next_to_start(second) is none }
-  if @closure is :rolling and any second in from..until { is_whole_minute(second) } {
-    expect @shown == @columns()
-  }
-
-  for at, gate in @gates {
-    if gate.is_silent {
-      expect every second in from..until { @sketch.gates[at].is_silent_at(second) }
-    }
-  }
-}
-
 // Returns whether a drill has to end in this second, once all its events have been seen.
-fn Onlooker.is_over(self, second: Int) -> Bool {
+fn Model.is_over(self, second: Int) -> Bool {
   silent = @gates.filter(gate => gate.is_silent)
   has_waited = second >= @sketch.water_second
     and silent.all(gate => second - gate.missed_at >= @sketch.sensor_wait_seconds)
   @is_still() and (silent.is_empty() or has_waited) and @movable().is_empty()
 }
 
-fn Onlooker.is_still(self) -> Bool { @gates.all(gate => gate.motor_on_since is none) }
+fn Model.is_still(self) -> Bool { @gates.all(gate => gate.motor_on_since is none) }
 
-fn Onlooker.spans(self) -> List<Span> { @gates.map(gate => gate.span) }
+fn Model.spans(self) -> List<Span> { @gates.map(gate => gate.span) }
 
-fn Onlooker.columns(self) -> List<Column> {
+fn Model.columns(self) -> List<Column> {
   @gates.map(gate => Column {
     widest_cm: gate.span.high,
     mark: if gate.motor_on_since is not none {
@@ -326,7 +257,7 @@ fn Onlooker.columns(self) -> List<Column> {
 }
 
 // A plan can't know about the jams that haven't been met yet.
-fn Onlooker.best_plan(self) -> List<Cm> {
+fn Model.best_plan(self) -> List<Cm> {
   lowered(@sketch, (at, opening) => {
     gate = @gates[at]
     opening >= gate.span.high or not (gate.is_silent or gate.is_given_up)
@@ -335,7 +266,7 @@ fn Onlooker.best_plan(self) -> List<Cm> {
 
 // Each gate goes as far as its real drives can take it, but a silent one counts as not having
 // moved.
-fn Onlooker.best_ending(self) -> List<Cm> {
+fn Model.best_ending(self) -> List<Cm> {
   lowered(@sketch, (at, opening) => {
     gate = @gates[at]
     @sketch.gates[at].reaches(opening) and (opening >= gate.span.high or not gate.is_silent)
@@ -343,36 +274,126 @@ fn Onlooker.best_ending(self) -> List<Cm> {
 }
 
 fn check_timeline_and_ending(sketch: DrillSketch, closure: Closure, trial: Trial) {
-  var onlooker = Onlooker(sketch, closure), second = 0
+  var model = Model(sketch, closure), second = 0
   for at, entry in trial.entries {
     // A stage can't foresee that a sensor will come back, even later in the same second.
     if second < entry.second
         and (closure is :rolling or not is_sensor_back_in_stage(trial.entries[..at])) {
-      onlooker.check_short_orders(second)
+      check_short_orders(model, second)
     }
 
-    onlooker.wait(second, entry.second)
-    expect not any earlier in second..entry.second { onlooker.is_over(earlier) }
-    onlooker.see(entry)
+    check_quiet_seconds(model, second, entry.second)
+    expect not any earlier in second..entry.second { model.is_over(earlier) }
+    check_event(model, entry)
+    model.apply(entry.second, entry.event)
+    expect covers(model.spans(), entry.real_cm)
     second = entry.second
-    if entry.event is :stage_ended(_, _) { expect onlooker.plan == onlooker.best_plan() }
+    if entry.event is :stage_ended(_, _) { expect model.plan == model.best_plan() }
   }
 
-  onlooker.wait(second, max(trial.ended_at, sketch.water_second) + 1)
-  expect not any earlier in second..trial.ended_at { onlooker.is_over(earlier) }
-  expect onlooker.is_over(trial.ended_at)
+  check_quiet_seconds(model, second, max(trial.ended_at, sketch.water_second) + 1)
+  expect not any earlier in second..trial.ended_at { model.is_over(earlier) }
+  expect model.is_over(trial.ended_at)
   match closure {
     :staged => expect trial.entries.count(entry => entry.event is :openings(_)) == 1
-    :rolling => expect onlooker.shown == onlooker.columns()
+    :rolling => expect model.shown == model.columns()
   }
 
-  check_last_line(trial, onlooker.gates.any(gate => gate.is_silent))
-  expect trial.outcome.barrier.spans() == onlooker.spans()
-  expect onlooker.plan == onlooker.best_ending()
-  for at, gate in onlooker.gates {
+  check_last_line(trial, model.gates.any(gate => gate.is_silent))
+  expect trial.outcome.barrier.spans() == model.spans()
+  expect model.plan == model.best_ending()
+  for at, gate in model.gates {
     expect trial.outcome.silent_since[at] == if gate.is_silent { gate.missed_at } else { none }
-    expect onlooker.plan[at]
+    expect model.plan[at]
       == if gate.is_silent { gate.span.high } else { trial.real.openings_cm[at] }
+  }
+}
+
+// Checks an event against the rules and the real faults, before the model has seen it.
+fn check_event(model: Model, entry: Entry) {
+  match entry.event {
+    :ordered(gate, role, from, to) => {
+      expect gate == model.next_to_start(entry.second)
+      expect not model.gates[gate].is_silent and not model.gates[gate].is_given_up
+      expect role == model.gates[gate].role and from == entry.real_cm[gate]
+      expect 0 < from - to <= model.sketch.step_cm and model.is_safe(gate, to)
+      expect to >= model.plan[gate] and not model.is_hasty(gate, to)
+    }
+    :arrived(gate, opening) => {
+      check_stop(model, gate, entry.second)
+      expect opening == entry.real_cm[gate] and opening == model.gates[gate].span.low
+    }
+    :trying_backup(gate, opening) => {
+      check_stop(model, gate, entry.second)
+      expect opening == entry.real_cm[gate] and model.gates[gate].role is :main
+      check_jam(model, gate, opening)
+    }
+    :given_up(gate, role, opening) => {
+      check_stop(model, gate, entry.second)
+      expect opening == entry.real_cm[gate] and role == model.gates[gate].role
+      expect role is :backup or model.sketch.gates[gate].backup is none
+      check_jam(model, gate, opening)
+    }
+    :went_silent(gate, span) => {
+      check_stop(model, gate, entry.second)
+      expect span == model.gates[gate].span and model.sketch.gates[gate].is_silent_at(entry.second)
+    }
+    :heard_again(gate, opening) => {
+      expect opening == entry.real_cm[gate]
+      expect not model.sketch.gates[gate].is_silent_at(entry.second)
+    }
+    :openings(columns) => {
+      expect columns == model.columns() and columns != model.shown
+      expect model.shown.is_empty() or is_whole_minute(entry.second) or model.is_over(entry.second)
+    }
+    :stage_ended(_, columns) => {
+      expect model.closure is :staged and columns == model.columns()
+      expect model.unstarted is some([])
+    }
+    :replanned(plan) => expect plan == model.best_plan() and plan != model.plan
+    :forecast(_) | :report_delayed(_, _) | :water_arrived | :wait_over => {}
+  }
+}
+
+// In each second, motors stop before any order is given.
+fn check_stop(model: Model, gate: Size, second: Int) {
+  if model.gates[gate].motor_on_since is not none { expect model.last_order_at != second }
+}
+
+// Only a drive that has really jammed is blamed.
+fn check_jam(model: Model, gate: Size, opening: Cm) {
+  built = model.sketch.gates[gate]
+  drive = if model.gates[gate].role is :main { some(built.main) } else { built.backup }
+  expect opening > model.gates[gate].span.low and drive?.reaches(opening - 1) == false
+}
+
+// During these seconds, in which there was no event, the plan was up to date, the row wasn't idle
+// with a gate that could move, no gate waited for power that was there, no sensor came back
+// unheard, and no openings that were due were left out.
+fn check_quiet_seconds(model: Model, from: Int, until: Int) {
+  if from < until {
+    expect model.plan == model.best_plan()
+    expect not model.is_still() or model.movable().is_empty()
+  }
+
+  expect every second in from..until { model.next_to_start(second) is none }
+  if model.closure is :rolling and any second in from..until { is_whole_minute(second) } {
+    expect model.shown == model.columns()
+  }
+
+  for at, gate in model.gates {
+    if gate.is_silent {
+      expect every second in from..until { model.sketch.gates[at].is_silent_at(second) }
+    }
+  }
+}
+
+fn is_whole_minute(second: Int) -> Bool { second >= 60 and second % 60 == 0 }
+
+// The orders of this second aren't hasty in view of those that followed them, either.
+fn check_short_orders(model: Model, second: Int) {
+  for at, gate in model.gates {
+    if gate.motor_on_since == second { expect not model.is_hasty(at, gate.span.low) }
   }
 }
 
