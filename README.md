@@ -1,32 +1,101 @@
 # Storm Barrier Closing Drill
 
-`barrier-drill` closes a simulated row of sea gates before a predicted water level arrives. In each
-stage, every gate that has the room is ordered one short step down. The gates move at the same time,
-each followed by a task of its own, and their motors start as power allows. A gate that sticks is
-tried on its backup drive, and the others are replanned around one that stays stuck or goes silent.
-With `--rolling`, the same drill runs with no stages.
+`barrier-drill` lets the operators of a storm barrier practice closing its row of sea gates before a
+predicted water level arrives. You describe the gates, the power for their motors and how far apart
+neighboring gates may be, and you can add faults, such as a drive that jams or a sensor that goes
+silent. The program closes a simulated barrier within those limits, and works around each fault as it
+finds it. It tells you what happened, how open each gate was left, and whether the barrier closed in
+time. It doesn't control real gates.
 
-    stet release -o out/barrier-drill                  # builds it
-    out/barrier-drill drills/storm.json                # the timeline and the report, at once
-    out/barrier-drill --speed 60 -v drills/storm.json  # a minute each second, with every order
-    out/barrier-drill --rolling drills/storm.json      # each gate moves as soon as it can
+## Running a drill
+Build the program once, with `stet release -o out/barrier-drill`.
 
-It exits with 0 if every gate reported closed in time, with 1 if not, and with 2 if the drill can't
-be read or run. If its output can't be written, it doesn't exit with 0. Part of what that drill
-prints:
+This drill, [drills/jam.json](drills/jam.json), has two gates that are 60 cm open, and three minutes
+to close them. Both of West's drives will jam on the way down.
 
-      2:09  South's sensor is silent. It may be anywhere from 300 to 350 cm.
-      2:09  New plan, to:    50  110  170  230  290  350
-      2:09  Stage 2 done:   300  300  300  300  300  350?
-      2:39  Harbor sticks at 270 cm. Its backup drive will be tried.
-    ...
-    Gate       Open to the water  Opening left  Widest gap to next  State
-    North                  70 cm         70 cm         60 of 60 cm  held by a neighbor
-    Harbor                130 cm        130 cm         60 of 60 cm  stuck
+```json
+{
+  "water": {"level_cm": 300, "arrives_at_second": 180},
+  "barrier": {
+    "available_kw": 80,
+    "max_difference_cm": 30,
+    "step_cm": 20,
+    "gates": [
+      {"name": "West", "opening_cm": 60,
+       "main": {"cm_per_minute": 60, "start_kw": 50, "start_seconds": 2, "run_kw": 20},
+       "backup": {"cm_per_minute": 30, "start_kw": 30, "start_seconds": 3, "run_kw": 10}},
+      {"name": "East", "opening_cm": 60,
+       "main": {"cm_per_minute": 60, "start_kw": 50, "start_seconds": 2, "run_kw": 20}}
+    ]
+  },
+  "faults": [
+    {"type": "jam", "gate": "West", "drive": "main", "at_cm": 50},
+    {"type": "jam", "gate": "West", "drive": "backup", "at_cm": 35}
+  ]
+}
+```
 
-Times are minutes and seconds. The columns are the gates' openings in centimeters, and `350?` is the
-most that a silent gate may be open. A new plan says how far down each gate may still go. "Open to
-the water" is the opening when the water arrives, and "Opening left" is the one when the drill ends.
+Run it like this:
+
+```console
+$ out/barrier-drill drills/jam.json
+  0:00  Water at 300 cm is due at 3:00.
+  0:00  Openings, cm:   60  60
+  0:18  West sticks at 50 cm. Its backup drive will be tried.
+  0:24  Stage 1 done:   50  40
+  1:04  West sticks at 35 cm on its backup drive too.
+  1:04  New plan, to:   35   5
+  1:04  Stage 2 done:   35  20
+  1:21  Stage 3 done:   35   5
+
+Gate  Open to the water  Opening left  Widest gap to next  State
+West              35 cm         35 cm         30 of 30 cm  stuck
+East               5 cm          5 cm                      held by a neighbor
+
+Peak load: 80 of 80 kW.
+NOT CLOSED: 2 gates may still be open.
+```
+
+Add `-v` to see every order and every gate's report, or `--speed 60` to play a minute of the drill in
+each real second. `--rolling` closes the gates in another way, which is described below. Give `-` in
+place of the file's name to read the drill from standard input.
+
+## Reading the result
+**The timeline** comes first, with its times in minutes and seconds. A row of numbers gives each gate's
+opening in centimeters, where 0 is shut. The gates go down in stages. In each stage, every gate that
+has the room is ordered one short step down, and the motors start as power allows.
+
+A gate that sticks is tried on its backup drive, and is given up if it sticks again or has none. When
+a gate is given up or its sensor is silent, a new plan says how far down each gate may still go. Here
+East has to stop at 5 cm, since it may not be more than 30 cm below West. A silent gate's opening has
+a question mark, as in `350?`, and is the most that it may be open.
+
+**The table** has a row for each gate. "Open to the water" is its opening when the water arrives, and
+"Opening left" is its opening when the drill ends. "Widest gap to next" is the furthest that it ever
+was from the next gate, beside what's allowed. Below the table is the most power that the motors drew.
+
+**The last line** is the verdict, which is CLOSED IN TIME, CLOSED LATE or NOT CLOSED. The program exits
+with 0 if every gate reported closed in time, with 1 if not, and with 2 if the drill can't be read or
+run. If its output can't be written, it doesn't exit with 0.
+
+## The drill file
+A drill file is JSON, and all its numbers are whole. [drills/storm.json](drills/storm.json) is a
+larger example, with six gates and a silent sensor.
+
+| Field | Meaning |
+|-|-|
+| `water.level_cm`, `.arrives_at_second` | The prediction |
+| `barrier.available_kw` | The power for all the motors |
+| `barrier.max_difference_cm` | How far apart neighboring gates may be |
+| `barrier.step_cm` | The longest movement in one order |
+| `barrier.shortest_order_cm` | The shortest movement that's worth starting a motor for. From 1 to `step_cm`, and 1 if left out |
+| `barrier.patience_seconds` | How late a gate may be before its motor is stopped. 5 if left out |
+| `barrier.sensor_wait_seconds` | How long a silent sensor is waited for, even after the water has arrived. From 0 to 86,400, and 300 if left out |
+| `barrier.gates` | The row, in order. Each has a `name`, an `opening_cm` (0 is closed) and a `main` drive, and may have a `backup` drive and its own `max_difference_to_next_cm` |
+| a drive | It draws `start_kw` for `start_seconds`, and then moves at `cm_per_minute` and draws `run_kw` |
+| `faults` | Optional. Only the simulator is told of them |
+| a fault of `"type": "jam"` | That `gate`'s `drive` (`main` or `backup`) can't take it below `at_cm` |
+| a fault of `"type": "silence"` | That `gate`'s sensor is silent at `from_second`, and back at `until_second` if there is one |
 
 ## A rolling closure
 With `--rolling`, no gate waits for a stage to end. It works with `-v`, `--speed` and standard input.
@@ -94,25 +163,6 @@ so, with or without `-v`. The delay counts from the second in which the gate's s
 have ended. A gate that sticks gets no such line.
 
       3:27  G1's sensor dropped out, which delayed its report by 0:04.
-
-## The drill file
-It's JSON, as in [drills/storm.json](drills/storm.json), and `-` reads it from standard input. All
-numbers are whole.
-
-| Field | Meaning |
-|-|-|
-| `water.level_cm`, `.arrives_at_second` | The prediction |
-| `barrier.available_kw` | The power for all the motors |
-| `barrier.max_difference_cm` | How far apart neighboring gates may be |
-| `barrier.step_cm` | The longest movement in one order |
-| `barrier.shortest_order_cm` | The shortest movement that's worth starting a motor for. From 1 to `step_cm`, and 1 if left out |
-| `barrier.patience_seconds` | How late a gate may be before its motor is stopped. 5 if left out |
-| `barrier.sensor_wait_seconds` | How long a silent sensor is waited for, even after the water has arrived. From 0 to 86,400, and 300 if left out |
-| `barrier.gates` | The row, in order. Each has a `name`, an `opening_cm` (0 is closed) and a `main` drive, and may have a `backup` drive and its own `max_difference_to_next_cm` |
-| a drive | It draws `start_kw` for `start_seconds`, and then moves at `cm_per_minute` and draws `run_kw` |
-| `faults` | Optional. Only the simulator is told of them |
-| a fault of `"type": "jam"` | That `gate`'s `drive` (`main` or `backup`) can't take it below `at_cm` |
-| a fault of `"type": "silence"` | That `gate`'s sensor is silent at `from_second`, and back at `until_second` if there is one |
 
 ## How sure it is
 The proofs hold for any barrier, and all but 9 and 10 hold both in stages and when rolling. They're
