@@ -164,76 +164,84 @@ have ended. A gate that sticks gets no such line.
 
       3:27  G1's sensor dropped out, which delayed its report by 0:04.
 
-## How sure it is
-The proofs hold for any barrier, and all but 9 and 10 hold both in stages and when rolling. They're
-about what the worker knows and orders, and that this matches the simulated gates is only tested.
-The numbers are those of the rules in NOTES.md.
+## What is proved, and what is only tested
+Something that's proved holds for every barrier. Something that's only tested has been tried on
+examples and on generated drills. The proofs are about what the program knows of the gates and what it
+orders, both in stages and when rolling. It's only tested that this matches the simulated gates.
 
-For 9, and for who waits in 11, what's proved is the choice of which gates to start. It's only tested that the
-worker makes that choice whenever it should, starts just those gates, and orders each as far as the
-choice assumed.
+**Neighbors stay close.** It's proved that no order could put two neighbors further apart than is
+allowed, wherever either of them stops, and that no motor starts without such an order.
 
-1. **Neighbors stay close.** Proved: no order could put neighbors further apart than is allowed,
-   wherever along its order each stops, and the worker starts no motor without such an order.
-2. **A silent gate may be anywhere along its order.** Proved: it's taken to be, and gets no other
-   order, until its sensor reports. Only what that sensor says after the motor is off counts.
-   Silent here means that it missed the report at the end of a movement. A sensor that fails at rest
-   isn't noticed until then. Only tested: that a silent one is listened for every second.
-3. **Power is never exceeded.** Proved: the power set aside for the motors never adds up to more than
-   is available. Starting power is held for `start_seconds` ticks of the clock after the motor starts,
-   and running power until it has been told to stop. Only tested: that a tick lasts one second, and
-   that the worker looks up the right drive for that start time.
-4. **The backup is tried.** Proved: a gate is only given up after it fell short on its backup drive,
-   or if it has none. Only tested: that a sound drive is never stopped early, and so blamed.
-5. **The others close as far as they may.** Proved: a drill only ends once no gate can move, and each
-   is then where the last plan announced says, or shut if there was none. A silent gate counts as at
-   its widest. No safe ending has any gate lower, unless it moves a stuck or silent one. That holds
-   whatever the shortest order is, but only when the drill ends, which may be long after the water
-   arrives. An order for a resting, open gate is only refused if a neighbor, the power or rule 11
-   rules it out. Only tested: that each plan is printed rightly, and before any order that needs it.
-6. **The report shows no gate as more closed than it is.** Proved, given the worker's results: each
-   gate's row has the whole range that it may be in, at both times, and its pair's own limit. No gate
-   is called closed, and nor is the barrier, while it may be open. A drill that runs exits with 0 if
-   every gate was shut by the time that the water arrived, and otherwise it doesn't. Only tested:
-   noting the openings as the water arrives and the second at which each gate closes, the measured
-   gaps and load, the table's headings and layout, and the verdict's wording and numbers.
-7. **A silent sensor gets its whole wait.** Proved: going by the times that the worker noted, a drill
-   only ends with a sensor silent once the water has arrived and that sensor's whole wait has passed.
-   Only tested: that it notes the right times, and the timeline's last line.
-8. **A drill ends.** Proved: the worker finds nothing left to wait for once the water has arrived and
-   every noted wait is over, and noting a sensor that's still silent doesn't put its wait off. Only
-   tested: that a drill does end, and in the first second that it may.
-9. **Rolling, no ready gate waits for power that's there.** Proved: the gates that are chosen to start
-   are ready and fit the power together, and no other ready gate could start on what they leave. A
-   start takes just its own power, and changes no other gate's order. Only tested: that it doesn't
-   change which other gates are ready, and the order in which power is offered.
-10. **Both ways leave the same openings.** Proved: two endings with no sensor silent have each gate at
-    the same opening, provided that neither took a gate below where it was given up in the other.
-    Only tested: that real drills meet that condition, which rests on the simulated jams.
-11. **No short order that could have waited.** Proved: an order that doesn't close its gate is only too
-    short if it still would be once every moving neighbor had arrived. When the gates are chosen, that
-    goes for ready neighbors too. A silent neighbor counts as staying at the top of its movement.
-    **A waiting gate takes no power from the others.** Proved: a gate whose order is long enough, or
-    closes it, is always ready. A stage has just the ready gates, and a rolling closure offers power
-    to no other. A waiting gate does still limit how far its neighbors may go.
-    **No gate waits for a neighbor that isn't coming.** Proved: a gate that could go down is left
-    waiting just if a neighbor that's in its way is moving or ready. So with every motor off, some gate
-    is ready unless all are as low as the plan allows, whichever sensors are silent. Only tested: which
-    of two neighbors goes first when each is in the other's way.
-12. **A delayed report is shown.** Only tested.
+**A silent gate may be anywhere along its order.** It's proved that the program assumes so, and gives
+that gate no other order, until its sensor reports with the motor off. A sensor is silent once it has
+missed the report at the end of a movement, so one that fails at rest isn't noticed until then.
 
-Also proved: a drill that's accepted begins with its neighbors close enough, and has the power to
-start each drive. The limits that the worker keeps to are the ones that were read from the file.
-Reading them rightly is only tested.
+**The motors never take too much power.** It's proved that the power set aside for them never exceeds
+what's available. A motor keeps its starting power for `start_seconds` ticks of the drill's clock, and
+its running power until it has been told to stop. It's only tested that a tick lasts one second, and
+that the start time is that of the right drive.
 
-Checked as it runs: the rest of the drill file is valid, a reported position is within the ordered
-movement, every motor is off when a stage ends, a rolling closure calls no gate's task while it's busy,
-and just the gates that are shut have a closing time.
+**The backup drive is tried.** It's proved that a gate is only given up after it fell short on its
+backup drive, or if it has none. It's only tested that a sound drive is never stopped early and blamed.
 
-Besides examples, the tests run generated drills of up to six gates, with up to three jams to a
-drive and three silences to a sensor, both ways, with and without a shortest order. Each event is
-checked against the rules and the real openings, each plan, line of openings, ending, last second
-and turn for power against a slow model, the simulator's measurements against another, each arrival
-against the second that it was due, and what the command prints against what happened. In a rolling
-drill, the order of events within each second is checked too. How soon a jam is noticed, `--speed` and
-waits of over 300 seconds are only tested by examples.
+**The gates close as far as they may.** It's proved that a drill only ends once no gate can move, and
+that each is then where the last plan says, or shut if there was none. A silent gate counts as at its
+widest. No safe ending has any gate lower, unless it moves a stuck or silent one. That ending may come
+long after the water. It's only tested that each plan is printed rightly, and before any order that
+needs it.
+
+**Stages and rolling leave the same openings.** This is proved of two endings with no sensor silent,
+provided that neither took a gate below where it was given up in the other. It's only tested that the
+simulated jams meet that condition.
+
+**The report shows no gate as more closed than it is.** Given what was noted during the drill, it's
+proved that each gate's row has the whole range that it may be in, at both times, and its pair's own
+limit. Neither a gate nor the barrier is called closed while it may be open, and a drill that runs
+exits with 0 just if every gate was shut when the water arrived. Noting the openings as the water
+arrives, and the second at which each gate closes, is only tested. So are the measured gaps and load,
+the table's layout, and the verdict's words and numbers.
+
+**A silent sensor gets its whole wait.** Going by the times that were noted, it's proved that a drill
+only ends with a sensor silent once the water has arrived and that sensor's wait has passed. It's also
+proved that a wait isn't put off while its sensor stays silent, and that nothing is left to wait for
+once the water has arrived and every wait is over. It's only tested that the right times are noted,
+that a drill does end in the first second that it may, and that the timeline says when the wait is
+over or a dropout has delayed a report.
+
+**A gate isn't held back without a reason.** It's proved that an order for a resting, open gate is only
+refused because of a neighbor or for lack of power. It's also proved that an order which doesn't close
+its gate is only shorter than `shortest_order_cm` if it still would be once every moving neighbor had
+arrived.
+
+**The right gates are chosen to start.** These things are proved of that choice:
+
+- A gate that could go down is left waiting just if a neighbor that's in its way is moving or ready.
+  One whose order is long enough, or closes it, is always ready.
+- No gate is chosen for a short order that its moving and ready neighbors alone are keeping short.
+- With every motor off, some gate is ready unless all are as low as the plan allows, whichever sensors
+  are silent.
+- A stage has just the ready gates, and a rolling closure offers power to no others. So a gate that
+  waits for room takes no power, though it still limits how far its neighbors may go.
+- When rolling, the chosen gates fit the power together, and no other ready gate could start on what
+  they leave. A start takes just its own power, and changes no other gate's order.
+
+It's only tested that the program makes that choice whenever it should, starts just those gates, and
+orders each as far as the choice assumed. The same goes for the order in which power is offered, for
+which of two neighbors goes first when each is in the other's way, and for one start not changing
+which other gates are ready.
+
+**A drill begins safely.** It's proved that a drill that's accepted begins with its neighbors close
+enough and has the power to start each drive, and that the limits it keeps to are those that were read
+from the file. Reading them rightly is only tested.
+
+Some things are checked on every run instead. The program refuses a file that's invalid in any other
+way. It stops with an error if a gate reports a position outside its order, a motor is on when a stage
+ends, a rolling closure calls on a gate that's busy, or the closing times aren't those of just the
+gates that are shut.
+
+The generated drills have up to six gates, with up to three jams to a drive and three silences to a
+sensor. They run in stages and rolling, with and without a shortest order. The tests check each event
+against the gates' real openings, and against a slow, separate model of the plans, the turns for power,
+the arrival times and the ending. They also check the simulator's measurements, what the command
+prints, and the order of events within each second of a rolling drill. How soon a jam is noticed,
+`--speed` and waits of over 300 seconds are only tested by examples.
