@@ -27,33 +27,29 @@ All but rule 9 hold both in stages and when rolling.
   never raised.
 - A sensor may be silent, but doesn't lie. A drive halts its gate at the end of the order, and obeys
   a stop, even while the sensor is silent.
-- A sensor that fails while its gate rests isn't silent until it misses the report at the end of a
-  movement. A gate doesn't move with its motor off, so its last report stands, or the opening in the
-  file. So the gate gets one more order, and one that's shut still counts as closed.
-- A jammed motor draws its running power.
-- Closing goes on after the water arrives.
-- The predicted level is only shown.
-- A stage ends when all its motors are off, so the slowest movement sets its length.
+- A gate doesn't move with its motor off. So if its sensor fails at rest, its last report stands, or
+  the opening in the file. It gets one more order, or still counts as closed if it's shut.
+- Every silent sensor is listened for in every second of the drill, even after its own wait. One
+  that's back in the very second in which the drill would end is heard, and closing goes on.
+- A gate that falls short of its order has stuck, and a jammed motor draws its running power. The
+  backup drive is tried from the next stage, or from that same second when rolling, and is then kept
+  for the rest of the drill. A gate that's given up isn't tried again.
+- The water's predicted level is only shown, and closing goes on after it arrives. A gate that's moving
+  then is given as open to the water by its whole movement. One that reports 0 cm in that very second
+  is in time.
+- A stage ends when all its gates have had their orders and their motors are off.
 - In a stage, power is offered in the second that it comes free, first to the movements that were
-  longest when the stage began. A smaller motor may start ahead of one that doesn't fit.
-- A gate that falls short of its order has stuck. Its backup drive is tried from the next stage, or
-  from that same second when rolling, and is then kept for the rest of the drill. A gate that's given
-  up isn't tried again.
+  longest when the stage began. A smaller motor may start ahead of one that doesn't fit. A sensor
+  that's back in that same second is heard afterwards.
 - In each second of a rolling drill, things happen and are printed in this order: movements end, in
   the order in which their motors started; sensors that are back are heard, in row order; a new plan
   is announced; the water arrives; orders are given; the openings are shown; and the wait for silent
   sensors is declared over.
-- Every silent sensor is listened for in every second of the drill, even after its own wait. One
-  that's back in the very second in which the drill would end is heard, and closing goes on.
 - A new plan is announced in the second that it changes, even during a stage, and no order passes it.
-- A gate counts as closed only when it has reported 0 cm. Doing so in the very second that the water
-  arrives is in time.
-- If a gate is moving when the water arrives, its opening then is given as its whole movement.
 - A drill is refused if two gates share a name, neighbors begin too far apart, a drive could never get
   the power to start or runs on more than it starts with, a fault names a gate or a drive that isn't
-  there, or a field is unknown. Spaces around a name, or another way to type its accents, don't make
-  it a different one. A fault has to spell its gate's name exactly.
-- No number may be above 1,000,000,000, so that the arithmetic can't overflow.
+  there, a field is unknown, or a number is above 1,000,000,000. Spaces around a name, or another way
+  to type its accents, don't make it a different one. A fault has to spell its gate's name exactly.
 - Time passes in whole seconds, and a drill gives the same output on every run and at any `--speed`.
   Each second is simulated, so 1,000 gates over a whole day take a few real seconds. A wait of years,
   for a silent sensor or a jammed motor, takes minutes.
