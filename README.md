@@ -174,7 +174,8 @@ allowed, wherever either of them stops, and that no motor starts without such an
 
 **A silent gate may be anywhere along its order.** It's proved that the program assumes so, and gives
 that gate no other order, until its sensor reports with the motor off. A sensor is silent once it has
-missed the report at the end of a movement, so one that fails at rest isn't noticed until then.
+missed the report at the end of a movement, so one that fails at rest isn't noticed until then. It's
+only tested that a silent sensor is listened for in every second.
 
 **The motors never take too much power.** It's proved that the power set aside for them never exceeds
 what's available. A motor keeps its starting power for `start_seconds` ticks of the drill's clock, and
@@ -197,9 +198,9 @@ simulated jams meet that condition.
 **The report shows no gate as more closed than it is.** Given what was noted during the drill, it's
 proved that each gate's row has the whole range that it may be in, at both times, and its pair's own
 limit. Neither a gate nor the barrier is called closed while it may be open, and a drill that runs
-exits with 0 just if every gate was shut when the water arrived. Noting the openings as the water
-arrives, and the second at which each gate closes, is only tested. So are the measured gaps and load,
-the table's layout, and the verdict's words and numbers.
+exits with 0 just if every gate had reported shut by the time the water arrived. Noting the openings as
+the water arrives, and the second at which each gate closes, is only tested. So are the measured gaps
+and load, the table's layout, and the verdict's words and numbers.
 
 **A silent sensor gets its whole wait.** Going by the times that were noted, it's proved that a drill
 only ends with a sensor silent once the water has arrived and that sensor's wait has passed. It's also
@@ -217,7 +218,8 @@ arrived.
 
 - A gate that could go down is left waiting just if a neighbor that's in its way is moving or ready.
   One whose order is long enough, or closes it, is always ready.
-- No gate is chosen for a short order that its moving and ready neighbors alone are keeping short.
+- A gate is only chosen for too short an order if a neighbor that isn't ready keeps it short, and still
+  would at the end of any movement that it's making.
 - With every motor off, some gate is ready unless all are as low as the plan allows, whichever sensors
   are silent.
 - A stage has just the ready gates, and a rolling closure offers power to no others. So a gate that

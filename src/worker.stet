@@ -99,6 +99,7 @@ fn close_in_stages(edit watch: Watch) {
       task => move_gate(movers[task]),
       () => watch_stage(edit watch),
     )
+
     if not movers.is_empty() {
       stage += 1
       Timeline.record(:stage_ended(stage, timeline.columns(watch.known)))
